@@ -1,0 +1,16 @@
+# Notes
+
+## Open questions about the spec
+- **Does a gentle brake limit change the race?** The spec doesn't say. If the flywheel's speed moved the virtual bike, the lowest limit would win every climb. So the virtual bike is moved by the rider's watts, and the limit changes only how the pedals feel.
+- **Who is "ahead" on a circuit?** It's taken as ahead in the race. Riders on different laps don't shelter each other, even where they share a stretch of road.
+- **What if two finishes have exactly the same fraction?** Any tie-break would favor some bike, so they share the place.
+- **Is a dozen a limit?** It's taken as the usual size. A race takes any number of riders from one up.
+
+## Rules that must always hold
+1. My brake is never commanded above the limit that I chose, even if I lower it mid-race.
+2. I get shelter only from riders who are really ahead of me, close by and still racing.
+3. If I cross the line first, by however small a part of a tick, I'm placed first.
+4. The number of the bike that I sit on changes nothing about my race.
+5. The brake limit that I choose neither gains nor loses me time.
+6. My lap times add up to my finishing time.
+7. A tick never allocates, so it can't stall the brakes.
