@@ -1,0 +1,69 @@
+// The road: a circuit of straight slopes, ridden for a number of laps.
+
+// Positions are in micrometers, so that even a crawling bike moves a whole number in each tick.
+pub const meter = 1_000_000
+
+// About 4.6 billion kilometers, which leaves an Int room to add a lap to any position.
+const max_distance = (1 << 62) - 1
+
+// Micrometers along the road.
+pub type Distance = Int where 0 <= it <= max_distance
+
+// Millimeters climbed in each meter of road, so 60 is a 6% climb and -60 a 6% descent.
+pub type Grade = Int where -1000 <= it <= 1000
+
+pub data Segment { meters: Int, grade: Grade } where meters >= 1
+
+pub type CourseError = no_segments | no_laps | too_long
+
+CourseError is Shown {
+  fn text(self) -> Text {
+    match self {
+      :no_segments => "a course needs at least one segment"
+      :no_laps => "a course needs at least one lap"
+      :too_long => "a course can't be longer than {max_distance / meter} meters in all"
+    }
+  }
+}
+
+// A segment, by where it ends within a lap.
+type Slope { end: Distance, grade: Grade }
+
+pub type Course {
+  slopes: List<Slope>,
+  pub readonly lap_length: Distance,
+  pub readonly length: Distance,
+} where slopes.size >= 1, meter <= lap_length <= length
+
+// The segments make up one lap. It needn't end at the height where it began.
+pub fn Course.new(segments: [Segment], laps: Int = 1) -> Course fails CourseError {
+  if segments.is_empty() { fail :no_segments }
+  if laps < 1 { fail :no_laps }
+
+  var slopes = List<Slope>(), lap_length: Distance = 0
+  for segment in segments {
+    if segment.meters > (max_distance - lap_length) / meter { fail :too_long }
+    lap_length += segment.meters * meter
+    slopes.push(Slope { end: lap_length, grade: segment.grade })
+  }
+
+  length = lap_length.checked_mul(laps) else fail :too_long
+  Course { slopes, lap_length, length: Distance.of(length) else fail :too_long }
+}
+
+// A rider's place in the list of slopes, which saves searching it in each tick.
+pub type Cursor { index: Size, end: Int, pub readonly grade: Grade }
+
+internal fn Course.start(self) -> Cursor {
+  Cursor { index: 0, end: @slopes[0].end, grade: @slopes[0].grade }
+}
+
+// Moves the cursor on to the slope under `position`. That may be at most a meter past the last
+// position, so that no slope is skipped.
+internal fn Course.follow(self, edit cursor: Cursor, position: Distance) {
+  if position < cursor.end { return }
+
+  index = if cursor.index + 1 < @slopes.size { cursor.index + 1 } else { 0 }
+  lap_start = position - position % @lap_length
+  cursor = Cursor { index, end: lap_start + @slopes[index].end, grade: @slopes[index].grade }
+}
