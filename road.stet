@@ -1,0 +1,51 @@
+// The virtual bike. It's stepped by its energy, and not by a force, because the force of a given
+// power has no limit at a standstill.
+
+import ./course { Grade, meter }
+import ./effort { Work }
+
+// Micrometers in one tick. No slope or sprint gets a bike past a meter, which is 360 km/h.
+pub type Step = Int where 0 <= it <= meter
+
+// The thousandths of a rider's air drag that others take away.
+pub type Shelter = Int where 0 <= it <= max_shelter
+
+pub const max_shelter = 400
+
+// Millinewtons against the rider. It's negative where a descent pushes harder than the air.
+pub type Force = Int where -800_000 <= it <= 3_000_000
+
+// Everyone races as 80 kg of rider and bike, and handicaps make up for the differences.
+const weight_newtons = 785
+const energy_per_step_squared = 400
+
+// The tires cost as much as a climb of 0.4%.
+const rolling_grade = 4
+
+// In open air, drag is 0.2 N at 1 m/s, and grows with the square of the speed.
+const step_squared_per_drag = 500_000
+
+// Drag outweighs any rider and any descent from 90 m/s up, so 99 m/s is out of reach.
+const max_energy = energy_per_step_squared * 990_000 * 990_000
+
+type Energy = Int where 0 <= it <= max_energy
+
+pub type Motion { energy: Energy = 0, pub readonly step: Step = 0 }
+
+internal fn Motion.at_rest() -> Motion { Motion {} }
+
+internal fn resistance(step: Step, grade: Grade, shelter: Shelter) -> Force {
+  drag = step * step * (1000 - shelter) / (step_squared_per_drag * 1000)
+  weight_newtons * (grade + rolling_grade) + drag
+}
+
+// Rides for one tick, and leaves how far that went in `step`.
+internal fn Motion.advance(edit self, work: Work, grade: Grade, shelter: Shelter) {
+  energy = @energy + work
+  free_step = (energy / energy_per_step_squared).isqrt()
+  force = resistance(free_step, grade, shelter)
+
+  // A bike that stalls goes only as far as its energy pays for, and doesn't roll back.
+  @step = if force * free_step > energy { energy / force } else { free_step }
+  @energy = energy - force * @step
+}
