@@ -1,15 +1,91 @@
 // Joins a room of simulated exercise bikes into one race, in which hills and slipstreams change the
 // brake on each flywheel.
+//
+// Make a Race from a Course and its Riders, and call `tick` every 10 ms with each rider's watts.
+// All of the state is in integers, so the same efforts give the same race on every machine.
 
 pub module
 
-import ./course
+import ./bike as bike_module { Bike }
+import ./course as course_module
+import ./effort
+import ./flywheel
+import ./road
+import ./timing
 
-pub type Course = course.Course
-pub type CourseError = course.CourseError
-pub type Distance = course.Distance
-pub type Grade = course.Grade
-pub type Segment = course.Segment
+pub type Course = course_module.Course
+pub type CourseError = course_module.CourseError
+pub type Crossing = timing.Crossing
+pub type Distance = course_module.Distance
+pub type Grade = course_module.Grade
+pub type Handicap = effort.Handicap
+pub type Laps = timing.Laps
+pub type Report = bike_module.Report
+pub type Rider = bike_module.Rider
+pub type Segment = course_module.Segment
+pub type Shelter = road.Shelter
+pub type Step = road.Step
+pub type Ticks = timing.Ticks
+pub type Torque = flywheel.Torque
+pub type Watts = effort.Watts
 
 // The Distance of one meter.
-pub const meter = course.meter
+pub const meter = course_module.meter
+
+// The time that one tick simulates.
+pub const tick_length: Duration = effort.tick_length
+
+pub type RaceError = no_riders | no_such_bike(Int) | wrong_count
+
+RaceError is Shown {
+  fn text(self) -> Text {
+    match self {
+      :no_riders => "a race needs at least one rider"
+      :no_such_bike(number) => "there's no bike {number} in this race"
+      :wrong_count => "a tick needs one effort and one report for each bike"
+    }
+  }
+}
+
+// A bike's number is its rider's index in the list that `new` was given.
+pub type Race { pub readonly course: Course, bikes: List<Bike>, ticks: Ticks = 0 }
+
+// Lines everyone up level on the start line, at rest and with their brakes released.
+pub fn Race.new(take course: Course, riders: [Rider]) -> Race fails RaceError {
+  if riders.is_empty() { fail :no_riders }
+
+  bikes = riders.map(rider => Bike.at_start(rider, course))
+  Race { course, bikes }
+}
+
+// A new list with a report for each bike. Make one before the race, and pass it to every tick.
+pub fn Race.reports(self) -> List<Report> { @bikes.map(bike => bike.report()) }
+
+// Runs the race for one tick, given the watts on each bike. It returns each bike's brake command,
+// position and lap times in `reports`, which the caller owns so that nothing is allocated.
+pub fn Race.tick(edit self, efforts: [Watts], edit reports: [Report]) fails RaceError {
+  claim never allocates
+  claim never frees
+
+  if efforts.size != @bikes.size or reports.size != @bikes.size { fail :wrong_count }
+
+  for number, edit bike in @bikes {
+    bike.pedal(efforts[number])
+    bike.ride(efforts[number], @course, @ticks)
+    bike.feel_road()
+    reports[number] = bike.report()
+  }
+
+  @ticks += 1
+}
+
+// Changes a rider's limit. The very next command keeps to it.
+pub fn Race.set_brake_limit(edit self, number: Int, limit: Torque) fails RaceError {
+  edit bike = @bikes.get(number) else fail :no_such_bike(number)
+  bike.set_brake_limit(limit)
+}
+
+pub fn Race.elapsed(self) -> Duration { tick_length * @ticks }
+
+// Whether everyone has finished. Ticks can go on after that, while the flywheels spin down.
+pub fn Race.is_over(self) -> Bool { @bikes.all(bike => bike.finish is not none) }

@@ -1,0 +1,103 @@
+// One rider: their stationary bike, and their virtual one on the course.
+
+import ./brake { Brake, road_feel }
+import ./course { Course, Cursor, Distance, Grade }
+import ./effort { Handicap, Watts, no_handicap, tick_length, work }
+import ./flywheel { Flywheel, Torque }
+import ./road { Motion, Shelter, resistance }
+import ./timing { Crossing, Laps, Ticks }
+
+// There's no default limit, since only the rider can say what's safe for them.
+pub data Rider { brake_limit: Torque, handicap: Handicap = no_handicap }
+
+// One bike, as it is at the end of a tick.
+pub data Report {
+  // What to send to the brake's motor. It's never above the rider's limit.
+  brake_command: Torque,
+  // Where the slow motor has got to, which is what the rider feels.
+  brake_applied: Torque,
+  rpm: Int,
+  // From the start, over all laps. It stops at the finish line.
+  position: Distance,
+  // In millimeters a second, and 0 after the finish.
+  speed: Int,
+  grade: Grade,
+  laps: Laps,
+  finish: Crossing?,
+}
+
+internal type Bike {
+  internal readonly brake: Brake,
+  flywheel: Flywheel,
+  handicap: Handicap,
+  motion: Motion,
+  internal readonly position: Distance = 0,
+  internal readonly shelter: Shelter = 0,
+  cursor: Cursor,
+  next_line: Int,
+  laps: Laps,
+  internal readonly finish: Crossing? = none,
+}
+
+internal fn Bike.at_start(rider: Rider, course: Course) -> Bike {
+  Bike {
+    brake: Brake.released(rider.brake_limit),
+    flywheel: Flywheel.at_rest(),
+    handicap: rider.handicap,
+    laps: Laps.none_yet(),
+    motion: Motion.at_rest(),
+    cursor: course.start(),
+    next_line: course.lap_length,
+  }
+}
+
+// Steps the stationary bike, whose motor is following the last command.
+internal fn Bike.pedal(edit self, watts: Watts) {
+  @brake.run_motor()
+  @flywheel.spin(watts, @brake.applied)
+}
+
+// Steps the virtual bike through the tick that follows `ticks` whole ones. It doesn't read the
+// brake or the flywheel, or else a low limit would be a way to cheat.
+internal fn Bike.ride(edit self, watts: Watts, course: Course, ticks: Ticks) {
+  if @finish is not none { return }
+
+  @motion.advance(work(watts, @handicap), @cursor.grade, @shelter)
+  step = @motion.step
+
+  // A lap is at least a meter and a step at most one, so a tick can't end two laps.
+  if step >= @next_line - @position {
+    @laps.record(Crossing { ticks, gap: @next_line - @position, step })
+    @next_line += course.lap_length
+  }
+
+  if step >= course.length - @position {
+    @finish = Crossing { ticks, gap: course.length - @position, step }
+    @position = course.length
+    @motion = Motion.at_rest()
+  } else {
+    @position += step
+    course.follow(edit @cursor, @position)
+  }
+}
+
+// Commands the brake for the road where the rider now is, or releases it after the finish.
+internal fn Bike.feel_road(edit self) {
+  force = resistance(@motion.step, @cursor.grade, @shelter)
+  @brake.request(if @finish is none { road_feel(force, @handicap, @flywheel.turn) } else { 0 })
+}
+
+internal fn Bike.set_brake_limit(edit self, limit: Torque) { @brake.set_limit(limit) }
+
+internal fn Bike.report(self) -> Report {
+  Report {
+    brake_command: @brake.command,
+    brake_applied: @brake.applied,
+    rpm: @flywheel.rpm(),
+    position: @position,
+    speed: @motion.step * (1s / tick_length) / 1000,
+    grade: @cursor.grade,
+    laps: @laps,
+    finish: @finish,
+  }
+}

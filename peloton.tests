@@ -1,0 +1,91 @@
+const strong = Rider { brake_limit: 100_000 }
+
+fn straight(meters: Int, grade: Grade = 0, laps: Int = 1) -> Course {
+  Course.new([Segment { meters, grade }], laps)
+}
+
+fn Race.run_for(edit self, time: Duration, efforts: [Watts]) -> List<Report> {
+  var reports = @reports()
+  for _ in 0..time / tick_length { @tick(efforts, edit reports) }
+  reports
+}
+
+fn Race.run_to_end(edit self, efforts: [Watts]) -> List<Report> {
+  var reports = @reports()
+  while not @is_over() { @tick(efforts, edit reports) }
+  reports
+}
+
+expect Race.new(straight(100), []) fails :no_riders
+
+test "a call that's refused changes nothing" {
+  var race = Race.new(straight(100), [strong, strong])
+  var reports = race.run_for(1s, [200, 200])
+  before = copy race
+  expect race.tick([200], edit reports) fails :wrong_count
+  expect race.tick([200, 200, 200], edit reports) fails :wrong_count
+  expect race.tick([200, 200], edit reports[..1]) fails :wrong_count
+  expect race.set_brake_limit(each(-1, 2), 0) fails :no_such_bike(_)
+  expect race == before and reports == before.reports() and race.elapsed() == 1s
+}
+
+test "a hill tightens the brake, and slows the pedals and the bike" {
+  course = Course.new([Segment { meters: 1000, grade: 0 }, Segment { meters: 500, grade: 70 }])
+  var race = Race.new(course, [strong])
+  flat = race.run_for(90s, [220])[0]
+  hill = race.run_for(90s, [220])[0]
+
+  expect flat.grade == 0 and hill.grade == 70
+
+  // By hand, 220 W is 9.815 m/s against 22.4 N on the flat, and 3.623 m/s against 60.7 N at 7%.
+  expect 9790 < flat.speed < 9840 and 3600 < hill.speed < 3650
+  expect 16_900 < flat.brake_command < 17_000 and 32_250 < hill.brake_command < 32_350
+  expect 95 < flat.rpm < 105 and 55 < hill.rpm < 65
+}
+
+test "a wall is felt only up to each rider's limit" {
+  var race = Race.new(straight(500, 200), [Rider { brake_limit: 15_000 }, strong])
+  reports = race.run_for(20s, [400, 400])
+  expect reports[0].brake_command == 15_000 and reports[1].brake_command > 70_000
+
+  race.set_brake_limit(1, 5000)
+  expect race.reports()[1].brake_command == 5000
+  expect race.run_for(tick_length, [400, 400]).map(bike => bike.brake_command) == [15_000, 5000]
+}
+
+test "a rider who stops on a climb has a light brake to start again with" {
+  var race = Race.new(straight(500, 100), [strong])
+  _ = race.run_for(20s, [250])
+  stopped = race.run_for(10s, [0])[0]
+  expect stopped.rpm == 0 and stopped.brake_applied == 0
+}
+
+test "a handicap lets a weaker rider keep level, on a lighter brake" {
+  var race = Race.new(straight(1000, 20), [strong, Rider { ..strong, handicap: 2000 }])
+  reports = race.run_for(60s, [300, 150])
+  expect reports[1].position == reports[0].position
+  expect reports[1].brake_command == reports[0].brake_command / 2
+}
+
+test "each lap is reported as it ends, and the laps add up to the finishing time" {
+  var race = Race.new(straight(each(1, 70), laps: 4), [strong]), times = List<Duration>()
+  while not race.is_over() {
+    laps = race.run_for(tick_length, [300])[0].laps
+    if laps.completed > times.size { times.push(try laps.last) }
+  }
+
+  report = race.reports()[0]
+  finish_time = (try report.finish).time()
+  expect times.size == 4 and times.sum(time => time.micros()) == finish_time.micros()
+  expect report.laps.best == times.min() and report.laps.total == finish_time
+  expect race.elapsed() - tick_length < finish_time <= race.elapsed()
+}
+
+test "a finisher stays on the line, and their brake is released" {
+  var race = Race.new(straight(50, 30), [strong])
+  finished = race.run_to_end([300])[0]
+  later = race.run_for(5s, [300])[0]
+  expect later.position == 50 * meter and later.speed == 0
+  expect later.finish == finished.finish and later.laps == finished.laps
+  expect finished.brake_command == 0 and later.brake_applied == 0
+}
