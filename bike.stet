@@ -22,6 +22,8 @@ pub data Report {
   // In millimeters a second, and 0 after the finish.
   speed: Int,
   grade: Grade,
+  // One more than the number of riders ahead, so those who are exactly level share a place.
+  place: Int,
   laps: Laps,
   finish: Crossing?,
 }
@@ -89,7 +91,16 @@ internal fn Bike.feel_road(edit self) {
 
 internal fn Bike.set_brake_limit(edit self, limit: Torque) { @brake.set_limit(limit) }
 
-internal fn Bike.report(self) -> Report {
+internal fn Bike.is_ahead_of(self, other: Bike) -> Bool {
+  match (@finish, other.finish) {
+    (none, none) => @position > other.position
+    (some(mine), some(theirs)) => mine.is_before(theirs)
+    (some(_), none) => true
+    (none, some(_)) => false
+  }
+}
+
+internal fn Bike.report(self, place: Int) -> Report {
   Report {
     brake_command: @brake.command,
     brake_applied: @brake.applied,
@@ -97,6 +108,7 @@ internal fn Bike.report(self) -> Report {
     position: @position,
     speed: @motion.step * (1s / tick_length) / 1000,
     grade: @cursor.grade,
+    place,
     laps: @laps,
     finish: @finish,
   }

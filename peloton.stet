@@ -10,6 +10,7 @@ import ./bike as bike_module { Bike }
 import ./course as course_module
 import ./effort
 import ./flywheel
+import ./pack { Pack }
 import ./road
 import ./timing
 
@@ -48,18 +49,20 @@ RaceError is Shown {
 }
 
 // A bike's number is its rider's index in the list that `new` was given.
-pub type Race { pub readonly course: Course, bikes: List<Bike>, ticks: Ticks = 0 }
+pub type Race { pub readonly course: Course, bikes: List<Bike>, pack: Pack, ticks: Ticks = 0 }
 
 // Lines everyone up level on the start line, at rest and with their brakes released.
 pub fn Race.new(take course: Course, riders: [Rider]) -> Race fails RaceError {
   if riders.is_empty() { fail :no_riders }
 
   bikes = riders.map(rider => Bike.at_start(rider, course))
-  Race { course, bikes }
+  Race { course, bikes, pack: Pack.level(riders.size) }
 }
 
 // A new list with a report for each bike. Make one before the race, and pass it to every tick.
-pub fn Race.reports(self) -> List<Report> { @bikes.map(bike => bike.report()) }
+pub fn Race.reports(self) -> List<Report> {
+  List.filled_by(@bikes.size, number => @bikes[number].report(@pack.places[number]))
+}
 
 // Runs the race for one tick, given the watts on each bike. It returns each bike's brake command,
 // position and lap times in `reports`, which the caller owns so that nothing is allocated.
@@ -72,8 +75,14 @@ pub fn Race.tick(edit self, efforts: [Watts], edit reports: [Report]) fails Race
   for number, edit bike in @bikes {
     bike.pedal(efforts[number])
     bike.ride(efforts[number], @course, @ticks)
+  }
+
+  // Everyone moves before anyone is compared, so a bike's number can't matter.
+  @pack.update(@bikes)
+
+  for number, edit bike in @bikes {
     bike.feel_road()
-    reports[number] = bike.report()
+    reports[number] = bike.report(@pack.places[number])
   }
 
   @ticks += 1
@@ -84,6 +93,10 @@ pub fn Race.set_brake_limit(edit self, number: Int, limit: Torque) fails RaceErr
   edit bike = @bikes.get(number) else fail :no_such_bike(number)
   bike.set_brake_limit(limit)
 }
+
+// Bike numbers, from the leader back. Level riders are listed as they last stood, so show their
+// reports' places, and not their indexes here.
+pub fn Race.order(self) -> [Size] { @pack.order }
 
 pub fn Race.elapsed(self) -> Duration { tick_length * @ticks }
 

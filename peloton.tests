@@ -89,3 +89,50 @@ test "a finisher stays on the line, and their brake is released" {
   expect later.finish == finished.finish and later.laps == finished.laps
   expect finished.brake_command == 0 and later.brake_applied == 0
 }
+
+test "the order follows the riders as they pass each other" {
+  var race = Race.new(straight(5000, 50), [strong, strong, strong])
+  expect race.reports().map(bike => bike.place) == [1, 1, 1]
+  expect race.run_for(10s, [300, 200, 100]).map(bike => bike.place) == [1, 2, 3]
+  expect race.run_for(60s, [100, 200, 300]).map(bike => bike.place) == [3, 2, 1]
+  expect race.order() == [2, 1, 0]
+}
+
+test "a dead heat shares a place, and the next place is skipped" {
+  var race = Race.new(straight(100), [strong, strong, strong, strong])
+  expect race.run_to_end([300, 100, 300, 600]).map(bike => bike.place) == [2, 4, 2, 1]
+}
+
+// Two riders on a 1 m course. One rolls off at 5 W, and the other waits and then sprints. Returns
+// their reports, in that order, if they finish in the same tick.
+fn photo_finish(wait: Int, sprint: Watts, sprinter: Size) -> (Report, Report)? {
+  var race = Race.new(straight(1), [strong, strong])
+  var reports = race.reports(), efforts: [Watts; 2] = [5, 5]
+  while reports.all(bike => bike.finish is none) {
+    efforts[sprinter] = if race.ticks < wait { 0 } else { sprint }
+    race.tick(efforts, edit reports)
+  }
+
+  if race.is_over() { (reports[1 - sprinter], reports[sprinter]) } else { none }
+}
+
+test "a finish within one tick goes to whoever reaches the line first, on either bike" {
+  sprinter = each(0, 1)
+  var won_from_behind = 0, held_on = 0
+  for wait in 220..260 {
+    for sprint in 500..520 {
+      (roller, chaser) = photo_finish(wait, sprint, sprinter) else continue
+      slow = try roller.finish
+      fast = try chaser.finish
+      if F64(fast.gap) / F64(fast.step) < F64(slow.gap) / F64(slow.step) {
+        expect chaser.place == 1 and roller.place == 2
+        if fast.gap > slow.gap { won_from_behind += 1 }
+      } else {
+        expect roller.place == 1 and chaser.place == 2
+        held_on += 1
+      }
+    }
+  }
+
+  expect won_from_behind > 0 and held_on > 0
+}

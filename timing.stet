@@ -17,6 +17,12 @@ pub fn Crossing.time(self) -> Duration {
   tick_length * @ticks + (tick_length.micros() * @gap).ceil_div(@step) * 1us
 }
 
+// Compares the fractions by multiplying them out, so that nothing is rounded.
+internal fn Crossing.is_before(self, other: Crossing) -> Bool {
+  if @ticks != other.ticks { return @ticks < other.ticks }
+  @gap * other.step < other.gap * @step
+}
+
 pub type Laps {
   pub readonly completed: Int = 0,
   pub readonly last: Duration? = none,
