@@ -22,6 +22,7 @@ pub data Report {
   // In millimeters a second, and 0 after the finish.
   speed: Int,
   grade: Grade,
+  shelter: Shelter,
   // One more than the number of riders ahead, so those who are exactly level share a place.
   place: Int,
   laps: Laps,
@@ -34,7 +35,6 @@ internal type Bike {
   handicap: Handicap,
   motion: Motion,
   internal readonly position: Distance = 0,
-  internal readonly shelter: Shelter = 0,
   cursor: Cursor,
   next_line: Int,
   laps: Laps,
@@ -61,10 +61,10 @@ internal fn Bike.pedal(edit self, watts: Watts) {
 
 // Steps the virtual bike through the tick that follows `ticks` whole ones. It doesn't read the
 // brake or the flywheel, or else a low limit would be a way to cheat.
-internal fn Bike.ride(edit self, watts: Watts, course: Course, ticks: Ticks) {
+internal fn Bike.ride(edit self, watts: Watts, shelter: Shelter, course: Course, ticks: Ticks) {
   if @finish is not none { return }
 
-  @motion.advance(work(watts, @handicap), @cursor.grade, @shelter)
+  @motion.advance(work(watts, @handicap), @cursor.grade, shelter)
   step = @motion.step
 
   // A lap is at least a meter and a step at most one, so a tick can't end two laps.
@@ -84,8 +84,8 @@ internal fn Bike.ride(edit self, watts: Watts, course: Course, ticks: Ticks) {
 }
 
 // Commands the brake for the road where the rider now is, or releases it after the finish.
-internal fn Bike.feel_road(edit self) {
-  force = resistance(@motion.step, @cursor.grade, @shelter)
+internal fn Bike.feel_road(edit self, shelter: Shelter) {
+  force = resistance(@motion.step, @cursor.grade, shelter)
   @brake.request(if @finish is none { road_feel(force, @handicap, @flywheel.turn) } else { 0 })
 }
 
@@ -100,7 +100,7 @@ internal fn Bike.is_ahead_of(self, other: Bike) -> Bool {
   }
 }
 
-internal fn Bike.report(self, place: Int) -> Report {
+internal fn Bike.report(self, place: Int, shelter: Shelter) -> Report {
   Report {
     brake_command: @brake.command,
     brake_applied: @brake.applied,
@@ -108,6 +108,7 @@ internal fn Bike.report(self, place: Int) -> Report {
     position: @position,
     speed: @motion.step * (1s / tick_length) / 1000,
     grade: @cursor.grade,
+    shelter,
     place,
     laps: @laps,
     finish: @finish,

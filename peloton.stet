@@ -61,7 +61,10 @@ pub fn Race.new(take course: Course, riders: [Rider]) -> Race fails RaceError {
 
 // A new list with a report for each bike. Make one before the race, and pass it to every tick.
 pub fn Race.reports(self) -> List<Report> {
-  List.filled_by(@bikes.size, number => @bikes[number].report(@pack.places[number]))
+  List.filled_by(
+    @bikes.size,
+    number => @bikes[number].report(@pack.places[number], @pack.shelters[number]),
+  )
 }
 
 // Runs the race for one tick, given the watts on each bike. It returns each bike's brake command,
@@ -74,15 +77,15 @@ pub fn Race.tick(edit self, efforts: [Watts], edit reports: [Report]) fails Race
 
   for number, edit bike in @bikes {
     bike.pedal(efforts[number])
-    bike.ride(efforts[number], @course, @ticks)
+    bike.ride(efforts[number], @pack.shelters[number], @course, @ticks)
   }
 
   // Everyone moves before anyone is compared, so a bike's number can't matter.
   @pack.update(@bikes)
 
   for number, edit bike in @bikes {
-    bike.feel_road()
-    reports[number] = bike.report(@pack.places[number])
+    bike.feel_road(@pack.shelters[number])
+    reports[number] = bike.report(@pack.places[number], @pack.shelters[number])
   }
 
   @ticks += 1

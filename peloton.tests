@@ -136,3 +136,45 @@ test "a finish within one tick goes to whoever reaches the line first, on either
 
   expect won_from_behind > 0 and held_on > 0
 }
+
+test "a weaker rider can hold a wheel, on a lighter brake" {
+  var race = Race.new(straight(5000), [strong, strong])
+  _ = race.run_for(30s, [250, 245])
+  reports = race.run_for(4m, [250, 210])
+  (leader, follower) = (reports[0], reports[1])
+  expect 0 < leader.position - follower.position < 2 * meter
+  expect leader.shelter == 0 and follower.shelter > 150
+  expect follower.brake_command < leader.brake_command - 1000
+}
+
+test "a rider who is dropped loses the shelter" {
+  var race = Race.new(straight(5000), [strong, strong])
+  expect race.run_for(3s, [300, 150])[1].shelter > 0
+  expect race.run_for(1m, [300, 150])[1].shelter == 0
+}
+
+test "riders who are side by side don't shelter each other" {
+  var race = Race.new(straight(5000), [strong, strong, strong])
+  expect race.run_for(10s, [200, 200, 200]).all(bike => bike.shelter == 0)
+}
+
+test "a bunch gives more shelter than one rider, up to a limit" {
+  var race = Race.new(straight(5000), [strong, strong, strong, strong])
+  expect race.run_for(4s, [300, 300, 300, 200])[3].shelter == 400
+}
+
+test "a rider who has finished gives no shelter" {
+  var race = Race.new(straight(30), [strong, strong])
+  while race.reports()[0].finish is none { _ = race.run_for(tick_length, [300, 250]) }
+  chaser = race.reports()[1]
+  expect 25 * meter < chaser.position < 29 * meter and chaser.shelter == 0
+}
+
+test "a rider who is lapping another neither gives nor gets shelter" {
+  var race = Race.new(straight(50, laps: 100), [strong, strong])
+  var reports = race.run_for(10s, [400, 30])
+  while reports[0].laps.completed < reports[1].laps.completed + 3 {
+    race.tick([400, 30], edit reports)
+    expect reports.all(bike => bike.shelter == 0)
+  }
+}
