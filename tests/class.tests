@@ -1,0 +1,122 @@
+// Whole classes, run through the public calls only.
+
+import peloton { Course, Race, Report, Rider, Segment, Torque, Watts }
+import random
+import ./plain { PlainRace }
+
+// A part of a class, for which each bike's effort and limit stay the same.
+data Interval { efforts: List<Watts>, limits: List<Torque> }
+data Class { segments: List<Segment>, laps: Int, riders: List<Rider>, intervals: List<Interval> }
+
+const ticks_per_interval = 100
+
+// Short laps, so that a few seconds hold many slopes, laps and finishes.
+fn random_class(seed: Int) -> Class {
+  var rng = random.new(seed)
+  size = rng.between(1, 14)
+  steepest = if rng.chance(0.2) { 1000 } else { 80 }
+  segments = List.filled_by(rng.between(1, 4), _ => {
+    Segment { meters: rng.between(1, 12), grade: rng.between(-steepest, steepest) }
+  })
+
+  riders = List.filled_by(size, _ => {
+    Rider {
+      brake_limit: 100_000,
+      handicap: if rng.chance(0.7) { 1000 } else { rng.between(250, 4000) },
+    }
+  })
+
+  // Some classes keep to one effort, give or take a watt, which makes ties and close finishes.
+  (least, most) = if rng.chance(0.4) { (400, 401) } else { (0, 3000) }
+  intervals = List.filled_by(10, _ => Interval {
+    efforts: List.filled_by(
+      size,
+      _ => Watts(if rng.chance(0.03) { 0 } else { rng.between(least, most) }),
+    ),
+    limits: List.filled_by(size, _ => Torque(rng.between(0, 30) * 1000)),
+  })
+
+  Class { segments, laps: rng.between(1, 3), riders, intervals }
+}
+
+// The reports of every tick.
+fn Class.run(self) -> List<List<Report>> {
+  var race = Race.new(Course.new(@segments, @laps), @riders)
+  var reports = race.reports(), history = List<List<Report>>()
+  for interval in @intervals {
+    for number, limit in interval.limits { race.set_brake_limit(number, limit) }
+    for _ in 0..ticks_per_interval {
+      race.tick(interval.efforts, edit reports)
+      history.push(reports)
+    }
+  }
+
+  history
+}
+
+fn expect_same(reports: [Report], plain: PlainRace) {
+  for number, bike in plain.bikes {
+    report = reports[number]
+    expect report.brake_command == bike.command and report.brake_applied == bike.applied
+    expect report.position == bike.position and report.speed == bike.step / 10
+    expect (F64(report.rpm) - F64(bike.turn) * 0.00095493).abs() < 0.501
+    expect report.shelter == plain.shelter(bike) and report.place == plain.place(bike)
+    expect (report.finish is not none) == plain.has_finished(bike)
+    if report.finish is none { expect report.grade == plain.grade(bike) }
+
+    times = bike.lap_times()
+    expect report.laps.completed == times.size and report.laps.total.micros() == times.sum()
+    expect report.laps.last?.micros() == times.last() and report.laps.best?.micros() == times.min()
+    if report.finish is some(finish) { expect finish.time() == report.laps.total }
+  }
+}
+
+test "every tick agrees with the plain version" (seed: Int) {
+  set_time_limit(120s)
+  class = random_class(seed)
+  history = class.run()
+  var plain = PlainRace.new(class.segments, class.laps, class.riders)
+  for interval in class.intervals {
+    for number, edit bike in plain.bikes {
+      bike.limit = interval.limits[number]
+      bike.command = min(bike.command, bike.limit)
+    }
+
+    for _ in 0..ticks_per_interval {
+      plain.tick(interval.efforts.map(watts => Int(watts)))
+      expect_same(history[plain.ticks - 1], plain)
+    }
+  }
+}
+
+test "swapping bikes changes nothing about anyone's race" (seed: Int) {
+  set_time_limit(120s)
+  class = random_class(seed)
+  var seats = List.filled_by(class.riders.size, number => number), rng = random.new(seed)
+  rng.shuffle(edit seats)
+  swapped = Class {
+    ..class,
+    riders: seats.map(seat => class.riders[seat]),
+    intervals: class.intervals.map(interval => Interval {
+      efforts: seats.map(seat => interval.efforts[seat]),
+      limits: seats.map(seat => interval.limits[seat]),
+    }),
+  }
+
+  expect swapped.run() == class.run().map(reports => seats.map(seat => reports[seat]))
+}
+
+fn without_pedals(reports: [Report]) -> List<Report> {
+  reports.map(report => Report { ..report, brake_command: 0, brake_applied: 0, rpm: 0 })
+}
+
+test "brake limits change nothing but the pedals" (seed: Int) {
+  set_time_limit(120s)
+  class = random_class(seed)
+  unlimited = Class {
+    ..class,
+    intervals: class.intervals.map(each => Interval { ..each, limits: [] }),
+  }
+
+  expect unlimited.run().map(without_pedals) == class.run().map(without_pedals)
+}

@@ -1,0 +1,118 @@
+// A plain version of the race, to test the package against. It calls none of the package's code and
+// keeps no order, cursor or cache: it searches the course and compares every pair in each tick.
+
+import peloton { Rider, Segment }
+
+// The moment `top / bottom` ticks after the start.
+pub data Fraction { top: Int, bottom: Int }
+
+pub data PlainBike {
+  limit: Int,
+  handicap: Int,
+  command: Int = 0,
+  applied: Int = 0,
+  wheel_energy: Int = 0,
+  turn: Int = 0,
+  road_energy: Int = 0,
+  step: Int = 0,
+  position: Int = 0,
+  crossings: List<Fraction> = [],
+}
+
+pub data PlainRace { segments: List<Segment>, laps: Int, bikes: List<PlainBike>, ticks: Int = 0 }
+
+pub fn PlainRace.new(segments: [Segment], laps: Int, riders: [Rider]) -> PlainRace {
+  bikes = riders.map(rider => PlainBike { limit: rider.brake_limit, handicap: rider.handicap })
+  PlainRace { segments, laps, bikes }
+}
+
+pub fn PlainRace.tick(edit self, efforts: [Int]) {
+  shelters = @bikes.map(bike => @shelter(bike))
+  for number in 0..@bikes.size {
+    var bike = copy @bikes[number]
+    bike.pedal(efforts[number])
+    if not @has_finished(bike) { @ride(edit bike, efforts[number], shelters[number]) }
+    @bikes[number] = bike
+  }
+
+  commands = @bikes.map(bike => @command(bike))
+  for number, edit bike in @bikes { bike.command = commands[number] }
+  @ticks += 1
+}
+
+pub fn PlainRace.has_finished(self, bike: PlainBike) -> Bool { bike.crossings.size == @laps }
+
+pub fn PlainRace.place(self, bike: PlainBike) -> Int {
+  1 + @bikes.count(other => @beats(other, bike))
+}
+
+pub fn PlainRace.shelter(self, bike: PlainBike) -> Int {
+  gaps =
+    @bikes.filter(other => not @has_finished(other)).map(other => other.position - bike.position)
+  min(
+    400,
+    gaps.sum(gap => max(0, min(gap * 300 / 2_000_000, (10_000_000 - gap) * 300 / 8_000_000))),
+  )
+}
+
+pub fn PlainRace.grade(self, bike: PlainBike) -> Int {
+  var left = bike.position % @lap_length()
+  for segment in @segments {
+    left -= segment.meters * 1_000_000
+    if left < 0 and not @has_finished(bike) { return segment.grade }
+  }
+
+  0
+}
+
+// In microseconds.
+pub fn PlainBike.lap_times(self) -> List<Int> {
+  ends = @crossings.map(crossing => (crossing.top * 10_000).ceil_div(crossing.bottom))
+  List.filled_by(ends.size, lap => if lap == 0 { ends[0] } else { ends[lap] - ends[lap - 1] })
+}
+
+fn PlainRace.lap_length(self) -> Int { @segments.sum(segment => segment.meters) * 1_000_000 }
+
+fn PlainRace.beats(self, one: PlainBike, other: PlainBike) -> Bool {
+  if not (@has_finished(one) and @has_finished(other)) { return one.position > other.position }
+  (mine, theirs) = (one.crossings[@laps - 1], other.crossings[@laps - 1])
+  mine.top * theirs.bottom < theirs.top * mine.bottom
+}
+
+fn PlainRace.force(self, bike: PlainBike, step: Int, shelter: Int) -> Int {
+  785 * (@grade(bike) + 4) + step * step * (1000 - shelter) / 500_000_000
+}
+
+fn PlainRace.ride(self, edit bike: PlainBike, watts: Int, shelter: Int) {
+  bike.road_energy += watts * bike.handicap * 10_000
+  bike.step = (bike.road_energy / 400).isqrt()
+  force = @force(bike, bike.step, shelter)
+  if force > 0 { bike.step = min(bike.step, bike.road_energy / force) }
+  bike.road_energy -= force * bike.step
+
+  for lap in 1..=@laps {
+    gap = lap * @lap_length() - bike.position
+    if 0 < gap <= bike.step {
+      bike.crossings.push(Fraction { top: @ticks * bike.step + gap, bottom: bike.step })
+    }
+  }
+
+  bike.position = min(bike.position + bike.step, @laps * @lap_length())
+  if @has_finished(bike) { bike.step = 0 }
+}
+
+fn PlainRace.command(self, bike: PlainBike) -> Int {
+  if @has_finished(bike) { return 0 }
+  torque = (8000 + @force(bike, bike.step, @shelter(bike)) * 2 / 5) * 1000 / bike.handicap
+  eased = if bike.turn < 42_000 { torque * bike.turn / 42_000 } else { torque }
+  eased.clamp(0, bike.limit)
+}
+
+fn PlainBike.pedal(edit self, watts: Int) {
+  @applied += (@command - @applied).clamp(-100, 100)
+  @wheel_energy += watts * 10_000_000
+  @turn = (@wheel_energy / 40).isqrt()
+  torque = @applied + 500 + @turn * @turn / 3_333_333
+  @turn = min(@turn, @wheel_energy / torque)
+  @wheel_energy -= torque * @turn
+}
