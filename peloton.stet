@@ -53,6 +53,9 @@ pub type Race { pub readonly course: Course, bikes: List<Bike>, pack: Pack, tick
 
 // Lines everyone up level on the start line, at rest and with their brakes released.
 pub fn Race.new(take course: Course, riders: [Rider]) -> Race fails RaceError {
+  claim fails == riders.is_empty()
+  claim if succeeds { result.limits() == riders.map(rider => rider.brake_limit) }
+
   if riders.is_empty() { fail :no_riders }
 
   bikes = riders.map(rider => Bike.at_start(rider, course))
@@ -61,6 +64,9 @@ pub fn Race.new(take course: Course, riders: [Rider]) -> Race fails RaceError {
 
 // A new list with a report for each bike. Make one before the race, and pass it to every tick.
 pub fn Race.reports(self) -> List<Report> {
+  claim result.size == @bikes.size
+  claim every number, bike in result { bike.brake_command <= @limits()[number] }
+
   List.filled_by(
     @bikes.size,
     number => @bikes[number].report(@pack.places[number], @pack.shelters[number]),
@@ -72,6 +78,13 @@ pub fn Race.reports(self) -> List<Report> {
 pub fn Race.tick(edit self, efforts: [Watts], edit reports: [Report]) fails RaceError {
   claim never allocates
   claim never frees
+  claim fails == (efforts.size != @bikes.size or reports.size != @bikes.size)
+
+  // No brake is commanded above its rider's limit.
+  claim @limits() == (old self).limits()
+  claim if succeeds {
+    every number, bike in reports { bike.brake_command <= @limits()[number] }
+  }
 
   if efforts.size != @bikes.size or reports.size != @bikes.size { fail :wrong_count }
 
@@ -93,6 +106,12 @@ pub fn Race.tick(edit self, efforts: [Watts], edit reports: [Report]) fails Race
 
 // Changes a rider's limit. The very next command keeps to it.
 pub fn Race.set_brake_limit(edit self, number: Int, limit: Torque) fails RaceError {
+  claim succeeds == (0 <= number < @bikes.size)
+  claim @limits().size == (old self).limits().size
+  claim every each, chosen in @limits() {
+    chosen == if each == number { limit } else { (old self).limits()[each] }
+  }
+
   edit bike = @bikes.get(number) else fail :no_such_bike(number)
   bike.set_brake_limit(limit)
 }
@@ -105,3 +124,6 @@ pub fn Race.elapsed(self) -> Duration { tick_length * @ticks }
 
 // Whether everyone has finished. Ticks can go on after that, while the flywheels spin down.
 pub fn Race.is_over(self) -> Bool { @bikes.all(bike => bike.finish is not none) }
+
+// The brake limit that each rider has chosen, by bike number.
+pub spec fn Race.limits(self) -> [Torque] { @bikes.map(bike => bike.brake.limit) }
