@@ -5,7 +5,7 @@ import ./course { Course, Cursor, Distance, Grade }
 import ./effort { Handicap, Watts, no_handicap, tick_length, work }
 import ./flywheel { Flywheel, Torque }
 import ./road { Motion, Shelter, resistance }
-import ./timing { Crossing, Laps, Ticks }
+import ./timing { Crossing, Laps, Ticks, is_earlier, moment }
 
 // There's no default limit, since only the rider can say what's safe for them.
 pub data Rider { brake_limit: Torque, handicap: Handicap = no_handicap }
@@ -92,6 +92,9 @@ internal fn Bike.feel_road(edit self, shelter: Shelter) {
 internal fn Bike.set_brake_limit(edit self, limit: Torque) { @brake.set_limit(limit) }
 
 internal fn Bike.is_ahead_of(self, other: Bike) -> Bool {
+  claim result == (@standing() > other.standing())
+  claim result == leads(@position, @finish, other.position, other.finish)
+
   match (@finish, other.finish) {
     (none, none) => @position > other.position
     (some(mine), some(theirs)) => mine.is_before(theirs)
@@ -113,4 +116,30 @@ internal fn Bike.report(self, place: Int, shelter: Shelter) -> Report {
     laps: @laps,
     finish: @finish,
   }
+}
+
+// Whether one rider is ahead of another. Finishers come first, by the exact moment that they
+// crossed the line, and then the rest by how far they've ridden.
+pub spec fn leads(
+  position: Int,
+  finish: Crossing?,
+  other_position: Int,
+  other_finish: Crossing?,
+) -> Bool {
+  if finish is some(mine) {
+    if other_finish is some(theirs) { is_earlier(mine, theirs) } else { true }
+  } else {
+    other_finish is none and position > other_position
+  }
+}
+
+// A number that's larger for a rider who is farther ahead. Any finisher's is above any position.
+internal spec fn Bike.standing(self) -> Int {
+  if @finish is some(crossing) { (1 << 100) - moment(crossing) } else { @position }
+}
+
+internal proof fn standing_is_the_lead(a: Bike, b: Bike) {
+  claim (a.standing() > b.standing()) == leads(a.position, a.finish, b.position, b.finish)
+
+  prove a.is_ahead_of(b) == (a.standing() > b.standing())
 }

@@ -1,6 +1,6 @@
 // The riders as a group: who is ahead of whom, and who is sheltered.
 
-import ./bike { Bike }
+import ./bike { Bike, leads, standing_is_the_lead }
 import ./road { Shelter, max_shelter }
 import ./slipstream { shelter_range, slipstream }
 
@@ -12,8 +12,12 @@ internal type Pack {
   // By bike number.
   internal readonly shelters: List<Shelter>,
 }
+  claim @places.size == @order.size and @shelters.size == @order.size
+  claim lists_everyone(@order)
 
 internal fn Pack.level(size: Size) -> Pack {
+  claim result.order.size == size
+
   Pack {
     order: List.filled_by(size, number => number),
     places: List.filled(size, 1),
@@ -22,6 +26,10 @@ internal fn Pack.level(size: Size) -> Pack {
 }
 
 internal fn Pack.update(edit self, bikes: [Bike]) {
+  proved require bikes.size == @order.size
+  claim @order.size == bikes.size
+  claim are_fair(@places, bikes)
+
   sort(edit @order, bikes)
   assign_places(edit @places, @order, bikes)
   for rank, number in @order {
@@ -32,9 +40,25 @@ internal fn Pack.update(edit self, bikes: [Bike]) {
 // An insertion sort. The order is kept from the last tick, and few riders pass in 10 ms, so this
 // usually takes one comparison for each rider.
 fn sort(edit order: [Size], bikes: [Bike]) {
+  proved require every number in order { number < bikes.size }
+  claim is_permutation(order, old order)
+  claim is_in_order(order, bikes)
+
   for next in 1..order.size {
+    invariant is_permutation(order, old order)
+    invariant every number in order { number < bikes.size }
+    invariant is_in_order(order.first_items(next), bikes)
+
     var at = next
     while at > 0 and bikes[order[at]].is_ahead_of(bikes[order[at - 1]]) {
+      invariant is_permutation(order, old order)
+      invariant every number in order { number < bikes.size }
+      invariant every j in 0..=next {
+        every i in 0..j {
+          j == at or bikes[order[i]].standing() >= bikes[order[j]].standing()
+        }
+      }
+
       order.swap(at, at - 1)
       at -= 1
     }
@@ -43,10 +67,32 @@ fn sort(edit order: [Size], bikes: [Bike]) {
 
 // The order has to list level riders one way or the other, but their places mustn't depend on it.
 fn assign_places(edit places: [Int], order: [Size], bikes: [Bike]) {
+  proved require places.size == bikes.size and order.size == bikes.size
+  proved require lists_everyone(order) and is_in_order(order, bikes)
+  claim are_fair(places, bikes)
+
   var place = 1
   for rank, number in order {
+    invariant 1 <= place <= max(rank, 1)
+    invariant rank == 0 or places[order[rank - 1]] == place
+    invariant every i in 0..rank { places[order[i]] <= place }
+    invariant every i in 0..rank {
+      every j in 0..rank {
+        (places[order[i]] < places[order[j]])
+          == (bikes[order[i]].standing() > bikes[order[j]].standing())
+      }
+    }
+
     if rank > 0 and bikes[order[rank - 1]].is_ahead_of(bikes[number]) { place = rank + 1 }
     places[number] = place
+  }
+
+  prove every a in bikes {
+    every b in bikes {
+      (a.standing() > b.standing()) == leads(a.position, a.finish, b.position, b.finish)
+    }
+  } by {
+    standing_is_the_lead(a, b)
   }
 }
 
@@ -62,4 +108,27 @@ fn shelter_behind(ahead: [Size], follower: Bike, bikes: [Bike]) -> Shelter {
   }
 
   total
+}
+
+spec fn is_in_order(order: [Size], bikes: [Bike]) -> Bool {
+  (every number in order { number < bikes.size }) and every j in 0..order.size {
+    every i in 0..j { bikes[order[i]].standing() >= bikes[order[j]].standing() }
+  }
+}
+
+spec fn lists_everyone(order: [Size]) -> Bool {
+  (every number in order { number < order.size })
+    and (every number in 0..order.size { order.has(number) })
+    and every j in 0..order.size {
+      every i in 0..j { order[i] != order[j] }
+    }
+}
+
+internal spec fn are_fair(places: [Int], bikes: [Bike]) -> Bool {
+  places.size == bikes.size and every a in 0..bikes.size {
+    every b in 0..bikes.size {
+      (places[a] < places[b])
+        == leads(bikes[a].position, bikes[a].finish, bikes[b].position, bikes[b].finish)
+    }
+  }
 }

@@ -6,7 +6,7 @@
 
 pub module
 
-import ./bike as bike_module { Bike }
+import ./bike as bike_module { Bike, leads }
 import ./course as course_module
 import ./effort
 import ./flywheel
@@ -50,6 +50,7 @@ RaceError is Shown {
 
 // A bike's number is its rider's index in the list that `new` was given.
 pub type Race { pub readonly course: Course, bikes: List<Bike>, pack: Pack, ticks: Ticks = 0 }
+  claim @pack.order.size == @bikes.size
 
 // Lines everyone up level on the start line, at rest and with their brakes released.
 pub fn Race.new(take course: Course, riders: [Rider]) -> Race fails RaceError {
@@ -86,6 +87,16 @@ pub fn Race.tick(edit self, efforts: [Watts], edit reports: [Report]) fails Race
     every number, bike in reports { bike.brake_command <= @limits()[number] }
   }
 
+  // One rider is placed above another exactly when they're ahead. That doesn't mention bike
+  // numbers.
+  claim if succeeds {
+    every a in reports {
+      every b in reports {
+        (a.place < b.place) == leads(a.position, a.finish, b.position, b.finish)
+      }
+    }
+  }
+
   if efforts.size != @bikes.size or reports.size != @bikes.size { fail :wrong_count }
 
   for number, edit bike in @bikes {
@@ -96,7 +107,23 @@ pub fn Race.tick(edit self, efforts: [Watts], edit reports: [Report]) fails Race
   // Everyone moves before anyone is compared, so a bike's number can't matter.
   @pack.update(@bikes)
 
+  spec moved = @bikes
   for number, edit bike in @bikes {
+    invariant @bikes.size == moved.size
+    invariant every i in 0..moved.size {
+      @bikes[i].position == moved[i].position
+        and @bikes[i].finish == moved[i].finish
+        and @bikes[i].brake.limit == moved[i].brake.limit
+    }
+
+    invariant every i in 0..number {
+      reports[i].position == moved[i].position
+        and reports[i].finish == moved[i].finish
+        and reports[i].place == @pack.places[i]
+        and reports[i].shelter == @pack.shelters[i]
+        and reports[i].brake_command <= moved[i].brake.limit
+    }
+
     bike.feel_road(@pack.shelters[number])
     reports[number] = bike.report(@pack.places[number], @pack.shelters[number])
   }

@@ -19,6 +19,10 @@ pub fn Crossing.time(self) -> Duration {
 
 // Compares the fractions by multiplying them out, so that nothing is rounded.
 internal fn Crossing.is_before(self, other: Crossing) -> Bool {
+  claim result == is_earlier(self, other)
+  claim result == (moment(self) < moment(other))
+
+  proof fractions_keep_their_order(@gap, @step, other.gap, other.step)
   if @ticks != other.ticks { return @ticks < other.ticks }
   @gap * other.step < other.gap * @step
 }
@@ -40,4 +44,41 @@ internal fn Laps.record(edit self, crossing: Crossing) {
   @last = lap
   @best = min(lap, @best else lap)
   @completed += 1
+}
+
+// Whether `a.ticks + a.gap / a.step` is less than the same for b, in exact fractions.
+pub spec fn is_earlier(a: Crossing, b: Crossing) -> Bool {
+  (a.ticks * a.step + a.gap) * b.step < (b.ticks * b.step + b.gap) * a.step
+}
+
+// A crossing as one whole number, which lets proofs treat the order as that of the integers.
+internal spec fn moment(crossing: Crossing) -> Int {
+  claim 0 <= result <= (max_ticks + 1) * parts_per_tick
+
+  crossing.ticks * parts_per_tick + crossing.gap * parts_per_tick / crossing.step
+}
+
+// A step is under 2^20, so two fractions that differ do so by more than one of these parts.
+const parts_per_tick = 1 << 40
+
+proof fn fractions_keep_their_order(a: Step, b: Step, c: Step, d: Step) {
+  require 0 < a <= b, 0 < c <= d
+  claim (a * d < c * b) == (a * parts_per_tick / b < c * parts_per_tick / d)
+  claim 0 < a * parts_per_tick / b <= parts_per_tick
+  claim 0 < c * parts_per_tick / d <= parts_per_tick
+
+  spec first = a * parts_per_tick / b
+  spec second = c * parts_per_tick / d
+  prove b * d <= parts_per_tick
+  prove first * b * d <= a * d * parts_per_tick by {
+    mul_monotonic(first * b, a * parts_per_tick, d)
+  }
+
+  prove c * b * parts_per_tick < (second + 1) * b * d by {
+    mul_monotonic(c * parts_per_tick + 1, (second + 1) * d, b)
+  }
+
+  prove if second <= first { second * b * d <= first * b * d } by {
+    mul_monotonic(second, first, b * d)
+  }
 }
