@@ -29,10 +29,15 @@ internal fn Pack.update(edit self, bikes: [Bike]) {
   proved require bikes.size == @order.size
   claim @order.size == bikes.size
   claim are_fair(@places, bikes)
+  claim every number, bike in bikes { @shelters[number] == 0 or is_following(bike, bikes) }
 
   sort(edit @order, bikes)
   assign_places(edit @places, @order, bikes)
   for rank, number in @order {
+    invariant every done in @order[..rank] {
+      @shelters[done] == 0 or is_following(bikes[done], bikes)
+    }
+
     @shelters[number] = shelter_behind(@order[..rank], bikes[number], bikes)
   }
 }
@@ -98,8 +103,13 @@ fn assign_places(edit places: [Int], order: [Size], bikes: [Bike]) {
 
 // Adds up the slipstreams of the riders in `ahead`, which is in order, from the nearest outward.
 fn shelter_behind(ahead: [Size], follower: Bike, bikes: [Bike]) -> Shelter {
+  proved require every number in ahead { number < bikes.size }
+  claim result == 0 or is_following(follower, bikes)
+
   var total: Shelter = 0
   for number in reverse ahead {
+    invariant total == 0 or is_following(follower, bikes)
+
     // Finishers have left the road, and everyone ahead of a finisher is one too.
     gap = bikes[number].position - follower.position
     if bikes[number].finish is not none or gap >= shelter_range { break }
@@ -130,5 +140,11 @@ internal spec fn are_fair(places: [Int], bikes: [Bike]) -> Bool {
       (places[a] < places[b])
         == leads(bikes[a].position, bikes[a].finish, bikes[b].position, bikes[b].finish)
     }
+  }
+}
+
+internal spec fn is_following(follower: Bike, bikes: [Bike]) -> Bool {
+  any other in bikes {
+    other.finish is none and 0 < other.position - follower.position < shelter_range
   }
 }

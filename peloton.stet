@@ -97,6 +97,15 @@ pub fn Race.tick(edit self, efforts: [Watts], edit reports: [Report]) fails Race
     }
   }
 
+  // Nobody is sheltered unless a rider who is still racing is ahead of them by less than 10 m.
+  claim if succeeds {
+    every bike in reports {
+      bike.shelter == 0 or any other in reports {
+        other.finish is none and 0 < other.position - bike.position < 10 * meter
+      }
+    }
+  }
+
   if efforts.size != @bikes.size or reports.size != @bikes.size { fail :wrong_count }
 
   for number, edit bike in @bikes {

@@ -13,6 +13,8 @@ const wheel_shelter = 300
 // It fades to nothing as a rider draws level. If it didn't, whoever was a hair behind would
 // always be flung past, and the lead would flicker.
 internal fn slipstream(gap: Int) -> Shelter {
+  claim result == 0 or 0 < gap < 10 * meter
+
   if gap <= 0 or gap >= shelter_range { return 0 }
   if gap <= wheel_gap { return wheel_shelter * gap / wheel_gap }
   wheel_shelter * (shelter_range - gap) / (shelter_range - wheel_gap)
