@@ -62,6 +62,18 @@ internal fn Bike.pedal(edit self, watts: Watts) {
 // Steps the virtual bike through the tick that follows `ticks` whole ones. It doesn't read the
 // brake or the flywheel, or else a low limit would be a way to cheat.
 internal fn Bike.ride(edit self, watts: Watts, shelter: Shelter, course: Course, ticks: Ticks) {
+  proved require @is_on(course)
+  claim @is_on(course)
+
+  // A finish is measured from where the tick began, and is never changed afterward.
+  claim if old @finish is not none {
+    @finish == old @finish
+  } else if @finish is some(crossing) {
+    crossing.ticks == ticks and crossing.gap == course.length - old @position
+  } else {
+    old @position <= @position < course.length
+  }
+
   if @finish is not none { return }
 
   @motion.advance(work(watts, @handicap), @cursor.grade, shelter)
@@ -116,6 +128,12 @@ internal fn Bike.report(self, place: Int, shelter: Shelter) -> Report {
     laps: @laps,
     finish: @finish,
   }
+}
+
+// A rider who is still racing is short of the finish, and within a lap of their next line.
+internal spec fn Bike.is_on(self, course: Course) -> Bool {
+  @finish is not none
+    or (@position < course.length and 0 < @next_line - @position <= course.lap_length)
 }
 
 // Whether one rider is ahead of another. Finishers come first, by the exact moment that they

@@ -3,8 +3,8 @@
 // Positions are in micrometers, so that even a crawling bike moves a whole number in each tick.
 pub const meter = 1_000_000
 
-// About 4.6 billion kilometers, which leaves an Int room to add a lap to any position.
-const max_distance = (1 << 62) - 1
+// About 2.3 billion kilometers, which leaves an Int room to add a lap to any position.
+const max_distance = 1 << 61
 
 // Micrometers along the road.
 pub type Distance = Int where 0 <= it <= max_distance

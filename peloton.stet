@@ -6,6 +6,9 @@
 
 pub module
 
+// A panic in a tick would leave every brake stuck at its last command.
+must only panic explicitly
+
 import ./bike as bike_module { Bike, leads }
 import ./course as course_module
 import ./effort
@@ -51,6 +54,7 @@ RaceError is Shown {
 // A bike's number is its rider's index in the list that `new` was given.
 pub type Race { pub readonly course: Course, bikes: List<Bike>, pack: Pack, ticks: Ticks = 0 }
   claim @pack.order.size == @bikes.size
+  claim every bike in @bikes { bike.is_on(@course) }
 
 // Lines everyone up level on the start line, at rest and with their brakes released.
 pub fn Race.new(take course: Course, riders: [Rider]) -> Race fails RaceError {
@@ -79,6 +83,7 @@ pub fn Race.reports(self) -> List<Report> {
 pub fn Race.tick(edit self, efforts: [Watts], edit reports: [Report]) fails RaceError {
   claim never allocates
   claim never frees
+  claim terminates
   claim fails == (efforts.size != @bikes.size or reports.size != @bikes.size)
 
   // No brake is commanded above its rider's limit.
@@ -137,7 +142,7 @@ pub fn Race.tick(edit self, efforts: [Watts], edit reports: [Report]) fails Race
     reports[number] = bike.report(@pack.places[number], @pack.shelters[number])
   }
 
-  @ticks += 1
+  @ticks = Ticks.of(@ticks + 1) else panic("a race can't last 22,000 years")
 }
 
 // Changes a rider's limit. The very next command keeps to it.
