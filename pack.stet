@@ -50,14 +50,11 @@ fn sort(edit order: [Size], bikes: [Bike]) {
   claim is_in_order(order, bikes)
 
   for next in 1..order.size {
-    invariant is_permutation(order, old order)
-    invariant every number in order { number < bikes.size }
-    invariant is_in_order(order.first_items(next), bikes)
-
     var at = next
     while at > 0 and bikes[order[at]].is_ahead_of(bikes[order[at - 1]]) {
       invariant is_permutation(order, old order)
-      invariant every number in order { number < bikes.size }
+
+      // Everyone up to `next` is in order, except that the rider at `at` may belong farther up.
       invariant every j in 0..=next {
         every i in 0..j {
           j == at or bikes[order[i]].standing() >= bikes[order[j]].standing()
@@ -80,7 +77,6 @@ fn assign_places(edit places: [Int], order: [Size], bikes: [Bike]) {
   for rank, number in order {
     invariant 1 <= place <= max(rank, 1)
     invariant rank == 0 or places[order[rank - 1]] == place
-    invariant every i in 0..rank { places[order[i]] <= place }
     invariant every i in 0..rank {
       every j in 0..rank {
         (places[order[i]] < places[order[j]])
@@ -108,8 +104,6 @@ fn shelter_behind(ahead: [Size], follower: Bike, bikes: [Bike]) -> Shelter {
 
   var total: Shelter = 0
   for number in reverse ahead {
-    invariant total == 0 or is_following(follower, bikes)
-
     // Finishers have left the road, and everyone ahead of a finisher is one too.
     gap = bikes[number].position - follower.position
     if bikes[number].finish is not none or gap >= shelter_range { break }

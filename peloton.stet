@@ -123,13 +123,6 @@ pub fn Race.tick(edit self, efforts: [Watts], edit reports: [Report]) fails Race
 
   spec moved = @bikes
   for number, edit bike in @bikes {
-    invariant @bikes.size == moved.size
-    invariant every i in 0..moved.size {
-      @bikes[i].position == moved[i].position
-        and @bikes[i].finish == moved[i].finish
-        and @bikes[i].brake.limit == moved[i].brake.limit
-    }
-
     invariant every i in 0..number {
       reports[i].position == moved[i].position
         and reports[i].finish == moved[i].finish

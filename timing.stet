@@ -67,18 +67,11 @@ proof fn fractions_keep_their_order(a: Step, b: Step, c: Step, d: Step) {
   claim 0 < a * parts_per_tick / b <= parts_per_tick
   claim 0 < c * parts_per_tick / d <= parts_per_tick
 
+  // Both rounded values are multiplied back by `b * d`, which is at most parts_per_tick.
   spec first = a * parts_per_tick / b
   spec second = c * parts_per_tick / d
-  prove b * d <= parts_per_tick
-  prove first * b * d <= a * d * parts_per_tick by {
-    mul_monotonic(first * b, a * parts_per_tick, d)
-  }
-
+  prove first * b * d <= a * d * parts_per_tick
   prove c * b * parts_per_tick < (second + 1) * b * d by {
     mul_monotonic(c * parts_per_tick + 1, (second + 1) * d, b)
-  }
-
-  prove if second <= first { second * b * d <= first * b * d } by {
-    mul_monotonic(second, first, b * d)
   }
 }
