@@ -92,8 +92,7 @@ pub fn Race.tick(edit self, efforts: [Watts], edit reports: [Report]) fails Race
     every number, bike in reports { bike.brake_command <= @limits()[number] }
   }
 
-  // One rider is placed above another exactly when they're ahead. That doesn't mention bike
-  // numbers.
+  // One rider is placed above another exactly when they're ahead, whatever their bike numbers.
   claim if succeeds {
     every a in reports {
       every b in reports {

@@ -47,6 +47,8 @@ fn Class.run(self) -> List<List<Report>> {
     for number, limit in interval.limits { race.set_brake_limit(number, limit) }
     for _ in 0..ticks_per_interval {
       race.tick(interval.efforts, edit reports)
+      expect race.order().map(number => reports[number].place).is_sorted()
+      expect Set.of(race.order()).size == reports.size
       history.push(reports)
     }
   }
