@@ -14,3 +14,11 @@
 5. The brake limit that I choose neither gains nor loses me time.
 6. My lap times add up to my finishing time.
 7. A tick never allocates, so it can't stall the brakes.
+
+## Other rules
+- A virtual bike that has stopped stays where it is until it's pedaled, even on a descent, and never rolls backward.
+- On a steep descent the brake can release fully. It never drives the pedals.
+- A finisher stays on the line, and their brake is commanded to 0. Ticks can go on after the race is over.
+- A rider who gives up never finishes, so the caller decides when to end such a race.
+- Times are rounded up to a microsecond, so two riders can show the same time and have different places.
+- A handicap is fixed for the race.
