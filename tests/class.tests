@@ -2,7 +2,7 @@
 
 import peloton { Course, Race, Report, Rider, Segment, Torque, Watts }
 import random
-import ./plain { PlainRace }
+import ./plain { PlainRace, expect_same }
 
 // A part of a class, for which each bike's effort and limit stay the same.
 data Interval { efforts: List<Watts>, limits: List<Torque> }
@@ -28,12 +28,13 @@ fn random_class(seed: Int) -> Class {
 
   // Some classes keep to one effort, give or take a watt, which makes ties and close finishes.
   (least, most) = if rng.chance(0.4) { (400, 401) } else { (0, 3000) }
+  top_limit = if rng.chance(0.5) { 30 } else { 100 }
   intervals = List.filled_by(10, _ => Interval {
     efforts: List.filled_by(
       size,
       _ => Watts(if rng.chance(0.03) { 0 } else { rng.between(least, most) }),
     ),
-    limits: List.filled_by(size, _ => Torque(rng.between(0, 30) * 1000)),
+    limits: List.filled_by(size, _ => Torque(rng.between(0, top_limit) * 1000)),
   })
 
   Class { segments, laps: rng.between(1, 3), riders, intervals }
@@ -56,34 +57,13 @@ fn Class.run(self) -> List<List<Report>> {
   history
 }
 
-fn expect_same(reports: [Report], plain: PlainRace) {
-  for number, bike in plain.bikes {
-    report = reports[number]
-    expect report.brake_command == bike.command and report.brake_applied == bike.applied
-    expect report.position == bike.position and report.speed == bike.step / 10
-    expect (F64(report.rpm) - F64(bike.turn) * 0.00095493).abs() < 0.501
-    expect report.shelter == plain.shelter(bike) and report.place == plain.place(bike)
-    expect (report.finish is not none) == plain.has_finished(bike)
-    if report.finish is none { expect report.grade == plain.grade(bike) }
-
-    times = bike.lap_times()
-    expect report.laps.completed == times.size and report.laps.total.micros() == times.sum()
-    expect report.laps.last?.micros() == times.last() and report.laps.best?.micros() == times.min()
-    if report.finish is some(finish) { expect finish.time() == report.laps.total }
-  }
-}
-
 test "every tick agrees with the plain version" (seed: Int) {
   set_time_limit(120s)
   class = random_class(seed)
   history = class.run()
   var plain = PlainRace.new(class.segments, class.laps, class.riders)
   for interval in class.intervals {
-    for number, edit bike in plain.bikes {
-      bike.limit = interval.limits[number]
-      bike.command = min(bike.command, bike.limit)
-    }
-
+    for number, limit in interval.limits { plain.set_brake_limit(number, limit) }
     for _ in 0..ticks_per_interval {
       plain.tick(interval.efforts.map(watts => Int(watts)))
       expect_same(history[plain.ticks - 1], plain)

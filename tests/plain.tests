@@ -1,7 +1,7 @@
 // A plain version of the race, to test the package against. It calls none of the package's code and
 // keeps no order, cursor or cache: it searches the course and compares every pair in each tick.
 
-import peloton { Rider, Segment }
+import peloton { Report, Rider, Segment }
 
 // The moment `top / bottom` ticks after the start.
 pub data Fraction { top: Int, bottom: Int }
@@ -38,6 +38,29 @@ pub fn PlainRace.tick(edit self, efforts: [Int]) {
   commands = @bikes.map(bike => @command(bike))
   for number, edit bike in @bikes { bike.command = commands[number] }
   @ticks += 1
+}
+
+pub fn PlainRace.set_brake_limit(edit self, number: Int, limit: Int) {
+  edit bike = @bikes[number]
+  bike.limit = limit
+  bike.command = min(bike.command, limit)
+}
+
+pub fn expect_same(reports: [Report], plain: PlainRace) {
+  for number, bike in plain.bikes {
+    report = reports[number]
+    expect report.brake_command == bike.command and report.brake_applied == bike.applied
+    expect report.position == bike.position and report.speed == bike.step / 10
+    expect (F64(report.rpm) - F64(bike.turn) * 0.00095493).abs() < 0.501
+    expect report.shelter == plain.shelter(bike) and report.place == plain.place(bike)
+    expect (report.finish is not none) == plain.has_finished(bike)
+    if report.finish is none { expect report.grade == plain.grade(bike) }
+
+    times = bike.lap_times()
+    expect report.laps.completed == times.size and report.laps.total.micros() == times.sum()
+    expect report.laps.last?.micros() == times.last() and report.laps.best?.micros() == times.min()
+    if report.finish is some(finish) { expect finish.time() == report.laps.total }
+  }
 }
 
 pub fn PlainRace.has_finished(self, bike: PlainBike) -> Bool { bike.crossings.size == @laps }
