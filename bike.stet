@@ -151,6 +151,13 @@ pub spec fn leads(
   }
 }
 
+// Where a rider is in the race, which is all that matters about them to anyone else.
+pub data Spot { position: Distance, finish: Crossing? }
+
+internal spec fn spots(bikes: [Bike]) -> [Spot] {
+  bikes.map(bike => Spot { position: bike.position, finish: bike.finish })
+}
+
 // A number that's larger for a rider who is farther ahead. Any finisher's is above any position.
 internal spec fn Bike.standing(self) -> Int {
   if @finish is some(crossing) { (1 << 100) - moment(crossing) } else { @position }

@@ -1,6 +1,9 @@
 // The riders as a group: who is ahead of whom, and who is sheltered.
 
-import ./bike { Bike, leads, standing_is_the_lead }
+part proofs/pack
+
+import ./bike { Bike, Spot, leads, spots, standing_is_the_lead }
+import ./reordering { lists_everyone, reordering_keeps_items }
 import ./road { Shelter, max_shelter }
 import ./slipstream { shelter_range, slipstream }
 
@@ -17,6 +20,7 @@ internal type Pack {
 
 internal fn Pack.level(size: Size) -> Pack {
   claim result.order.size == size
+  claim every place in result.places { place == 1 }
 
   Pack {
     order: List.filled_by(size, number => number),
@@ -28,6 +32,7 @@ internal fn Pack.level(size: Size) -> Pack {
 internal fn Pack.update(edit self, bikes: [Bike]) {
   proved require bikes.size == @order.size
   claim @order.size == bikes.size
+  claim @describes(spots(bikes))
   claim are_fair(@places, bikes)
   claim every number, bike in bikes { @shelters[number] == 0 or is_following(bike, bikes) }
 
@@ -72,11 +77,19 @@ fn assign_places(edit places: [Int], order: [Size], bikes: [Bike]) {
   proved require places.size == bikes.size and order.size == bikes.size
   proved require lists_everyone(order) and is_in_order(order, bikes)
   claim are_fair(places, bikes)
+  claim every number, spot in spots(bikes) { places[number] == place_among(spot, spots(bikes)) }
+  claim every j in 0..order.size {
+    every i in 0..j { places[order[i]] <= places[order[j]] }
+  }
 
   var place = 1
   for rank, number in order {
     invariant 1 <= place <= max(rank, 1)
     invariant rank == 0 or places[order[rank - 1]] == place
+    invariant every i in 0..rank {
+      places[order[i]] == place_among(spots(bikes)[order[i]], spots(bikes))
+    }
+
     invariant every i in 0..rank {
       every j in 0..rank {
         (places[order[i]] < places[order[j]])
@@ -84,6 +97,7 @@ fn assign_places(edit places: [Int], order: [Size], bikes: [Bike]) {
       }
     }
 
+    proof place_follows_rank(order, bikes, rank)
     if rank > 0 and bikes[order[rank - 1]].is_ahead_of(bikes[number]) { place = rank + 1 }
     places[number] = place
   }
@@ -114,18 +128,23 @@ fn shelter_behind(ahead: [Size], follower: Bike, bikes: [Bike]) -> Shelter {
   total
 }
 
+// Whether the pack is up to date, for riders who are at these spots.
+internal spec fn Pack.describes(self, field: [Spot]) -> Bool {
+  field.size == @order.size
+    and (every number, spot in field { @places[number] == place_among(spot, field) })
+    and every j in 0..@order.size {
+      every i in 0..j { @places[@order[i]] <= @places[@order[j]] }
+    }
+}
+
+internal spec fn place_among(spot: Spot, field: [Spot]) -> Int {
+  1 + field.count(other => leads(other.position, other.finish, spot.position, spot.finish))
+}
+
 spec fn is_in_order(order: [Size], bikes: [Bike]) -> Bool {
   (every number in order { number < bikes.size }) and every j in 0..order.size {
     every i in 0..j { bikes[order[i]].standing() >= bikes[order[j]].standing() }
   }
-}
-
-spec fn lists_everyone(order: [Size]) -> Bool {
-  (every number in order { number < order.size })
-    and (every number in 0..order.size { order.has(number) })
-    and every j in 0..order.size {
-      every i in 0..j { order[i] != order[j] }
-    }
 }
 
 internal spec fn are_fair(places: [Int], bikes: [Bike]) -> Bool {

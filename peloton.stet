@@ -9,7 +9,7 @@ pub module
 // A panic in a tick would leave every brake stuck at its last command.
 must only panic explicitly
 
-import ./bike as bike_module { Bike, leads }
+import ./bike as bike_module { Bike, leads, spots }
 import ./course as course_module
 import ./effort
 import ./flywheel
@@ -55,6 +55,7 @@ RaceError is Shown {
 pub type Race { pub readonly course: Course, bikes: List<Bike>, pack: Pack, ticks: Ticks = 0 }
   claim @pack.order.size == @bikes.size
   claim every bike in @bikes { bike.is_on(@course) }
+  claim @pack.describes(spots(@bikes))
 
 // Lines everyone up level on the start line, at rest and with their brakes released.
 pub fn Race.new(take course: Course, riders: [Rider]) -> Race fails RaceError {
@@ -72,6 +73,12 @@ pub fn Race.reports(self) -> List<Report> {
   claim result.size == @bikes.size
   claim every number, bike in result { bike.brake_command <= @limits()[number] }
 
+  // A place is one more than the number of riders who are ahead.
+  claim every bike in result {
+    bike.place
+      == 1 + result.count(other => leads(other.position, other.finish, bike.position, bike.finish))
+  }
+
   List.filled_by(
     @bikes.size,
     number => @bikes[number].report(@pack.places[number], @pack.shelters[number]),
@@ -85,6 +92,9 @@ pub fn Race.tick(edit self, efforts: [Watts], edit reports: [Report]) fails Race
   claim never frees
   claim terminates
   claim fails == (efforts.size != @bikes.size or reports.size != @bikes.size)
+
+  // So all that's claimed of `reports` holds after each tick.
+  claim if succeeds { reports == @reports() } else { self == old self and reports == old reports }
 
   // No brake is commanded above its rider's limit.
   claim @limits() == (old self).limits()
@@ -130,10 +140,15 @@ pub fn Race.tick(edit self, efforts: [Watts], edit reports: [Report]) fails Race
         and reports[i].brake_command <= moved[i].brake.limit
     }
 
+    invariant every i in 0..number {
+      reports[i] == @bikes[i].report(@pack.places[i], @pack.shelters[i])
+    }
+
     bike.feel_road(@pack.shelters[number])
     reports[number] = bike.report(@pack.places[number], @pack.shelters[number])
   }
 
+  prove spots(@bikes) == spots(moved)
   @ticks = Ticks.of(@ticks + 1) else panic("a race can't last 22,000 years")
 }
 
@@ -147,11 +162,19 @@ pub fn Race.set_brake_limit(edit self, number: Int, limit: Torque) fails RaceErr
 
   edit bike = @bikes.get(number) else fail :no_such_bike(number)
   bike.set_brake_limit(limit)
+  prove spots(@bikes) == spots(old @bikes)
 }
 
 // Bike numbers, from the leader back. Level riders are listed as they last stood, so show their
 // reports' places, and not their indexes here.
-pub fn Race.order(self) -> [Size] { @pack.order }
+pub fn Race.order(self) -> [Size] {
+  claim result.size == @bikes.size and every number in 0..@bikes.size { result.has(number) }
+  claim every j in 0..result.size {
+    every i in 0..j { @reports()[result[i]].place <= @reports()[result[j]].place }
+  }
+
+  @pack.order
+}
 
 pub fn Race.elapsed(self) -> Duration { tick_length * @ticks }
 
