@@ -130,10 +130,10 @@ internal fn Bike.report(self, place: Int, shelter: Shelter) -> Report {
   }
 }
 
-// A rider who is still racing is short of the finish, and within a lap of their next line.
+// A finisher is on the line. Anyone else is short of it, and within a lap of their next line.
 internal spec fn Bike.is_on(self, course: Course) -> Bool {
-  @finish is not none
-    or (@position < course.length and 0 < @next_line - @position <= course.lap_length)
+  if @finish is not none { return @position == course.length }
+  @position < course.length and 0 < @next_line - @position <= course.lap_length
 }
 
 // Whether one rider is ahead of another. Finishers come first, by the exact moment that they

@@ -5,7 +5,8 @@ part proofs/pack
 import ./bike { Bike, Spot, leads, spots, standing_is_the_lead }
 import ./reordering { lists_everyone, reordering_keeps_items }
 import ./road { Shelter, max_shelter }
-import ./slipstream { shelter_range, slipstream }
+import ./slipstream { shelter_at, shelter_range, slipstream }
+import ./timing { Crossing }
 
 internal type Pack {
   // Bike numbers, from the leader back.
@@ -21,6 +22,7 @@ internal type Pack {
 internal fn Pack.level(size: Size) -> Pack {
   claim result.order.size == size
   claim every place in result.places { place == 1 }
+  claim every shelter in result.shelters { shelter == 0 }
 
   Pack {
     order: List.filled_by(size, number => number),
@@ -31,6 +33,7 @@ internal fn Pack.level(size: Size) -> Pack {
 
 internal fn Pack.update(edit self, bikes: [Bike]) {
   proved require bikes.size == @order.size
+  proved require finishers_are_in_front(bikes)
   claim @order.size == bikes.size
   claim @describes(spots(bikes))
   claim are_fair(@places, bikes)
@@ -43,6 +46,11 @@ internal fn Pack.update(edit self, bikes: [Bike]) {
       @shelters[done] == 0 or is_following(bikes[done], bikes)
     }
 
+    invariant every done in @order[..rank] {
+      @shelters[done] == shelter_among(spots(bikes)[done], spots(bikes))
+    }
+
+    proof only_earlier_ranks_shelter(@order, bikes, rank)
     @shelters[number] = shelter_behind(@order[..rank], bikes[number], bikes)
   }
 }
@@ -113,11 +121,16 @@ fn assign_places(edit places: [Int], order: [Size], bikes: [Bike]) {
 
 // Adds up the slipstreams of the riders in `ahead`, which is in order, from the nearest outward.
 fn shelter_behind(ahead: [Size], follower: Bike, bikes: [Bike]) -> Shelter {
-  proved require every number in ahead { number < bikes.size }
+  proved require is_in_order(ahead, bikes)
+  claim result == min(400, total_shelter(ahead, follower, bikes))
   claim result == 0 or is_following(follower, bikes)
 
   var total: Shelter = 0
-  for number in reverse ahead {
+  for rank, number in reverse ahead {
+    invariant total == total_shelter(ahead[rank..], follower, bikes)
+
+    proof shelter_of_nearest(ahead, rank, follower, bikes)
+
     // Finishers have left the road, and everyone ahead of a finisher is one too.
     gap = bikes[number].position - follower.position
     if bikes[number].finish is not none or gap >= shelter_range { break }
@@ -132,6 +145,7 @@ fn shelter_behind(ahead: [Size], follower: Bike, bikes: [Bike]) -> Shelter {
 internal spec fn Pack.describes(self, field: [Spot]) -> Bool {
   field.size == @order.size
     and (every number, spot in field { @places[number] == place_among(spot, field) })
+    and (every number, spot in field { @shelters[number] == shelter_among(spot, field) })
     and every j in 0..@order.size {
       every i in 0..j { @places[@order[i]] <= @places[@order[j]] }
     }
@@ -141,9 +155,34 @@ internal spec fn place_among(spot: Spot, field: [Spot]) -> Int {
   1 + field.count(other => leads(other.position, other.finish, spot.position, spot.finish))
 }
 
+internal spec fn shelter_among(spot: Spot, field: [Spot]) -> Int {
+  min(400, field.sum(other => shelter_from(other.position, other.finish, spot.position)))
+}
+
+// What one rider gives to whoever is at `follower`. A finisher has left the road.
+pub spec fn shelter_from(position: Int, finish: Crossing?, follower: Int) -> Int {
+  claim result >= 0
+
+  if finish is none { shelter_at(position - follower) } else { 0 }
+}
+
+spec fn total_shelter(numbers: [Size], follower: Bike, bikes: [Bike]) -> Int {
+  require every number in numbers { number < bikes.size }
+
+  numbers.sum(
+    number => shelter_from(bikes[number].position, bikes[number].finish, follower.position)
+  )
+}
+
 spec fn is_in_order(order: [Size], bikes: [Bike]) -> Bool {
   (every number in order { number < bikes.size }) and every j in 0..order.size {
     every i in 0..j { bikes[order[i]].standing() >= bikes[order[j]].standing() }
+  }
+}
+
+spec fn finishers_are_in_front(bikes: [Bike]) -> Bool {
+  every finisher in bikes {
+    finisher.finish is none or every other in bikes { other.position <= finisher.position }
   }
 }
 

@@ -13,7 +13,7 @@ import ./bike as bike_module { Bike, leads, spots }
 import ./course as course_module
 import ./effort
 import ./flywheel
-import ./pack { Pack }
+import ./pack { Pack, shelter_from }
 import ./road
 import ./timing
 
@@ -77,6 +77,12 @@ pub fn Race.reports(self) -> List<Report> {
   claim every bike in result {
     bike.place
       == 1 + result.count(other => leads(other.position, other.finish, bike.position, bike.finish))
+  }
+
+  // Shelter is the total from the riders who are racing close ahead, up to 40%, and no others.
+  claim every bike in result {
+    bike.shelter
+      == min(400, result.sum(other => shelter_from(other.position, other.finish, bike.position)))
   }
 
   List.filled_by(

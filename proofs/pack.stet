@@ -48,3 +48,51 @@ proof fn place_is_by_standing(bikes: [Bike], number: Size) {
     other => leads(other.position, other.finish, me.position, me.finish),
   )
 }
+
+// Nobody who is listed at or after a rider shelters them.
+proof fn only_earlier_ranks_shelter(order: [Size], bikes: [Bike], rank: Int) {
+  require order.size == bikes.size, lists_everyone(order), is_in_order(order, bikes)
+  require 0 <= rank < order.size, finishers_are_in_front(bikes)
+
+  spec me = bikes[order[rank]]
+  claim shelter_among(spots(bikes)[order[rank]], spots(bikes))
+    == min(400, total_shelter(order[..rank], me, bikes))
+
+  spec sorted = order.map(number => bikes[number])
+  reordering_keeps_items(bikes, order)
+  permutation_sum(sorted, bikes, other => shelter_from(other.position, other.finish, me.position))
+  prove total_shelter(order, me, bikes)
+    == bikes.sum(other => shelter_from(other.position, other.finish, me.position))
+  prove every i in rank..order.size {
+    shelter_from(bikes[order[i]].position, bikes[order[i]].finish, me.position) == 0
+  }
+
+  prove total_shelter(order[rank..], me, bikes) == 0
+  prove total_shelter(order, me, bikes) == total_shelter(order[..rank], me, bikes)
+}
+
+// The search outward can stop at the first rider who has finished or is out of range.
+proof fn shelter_of_nearest(ahead: [Size], rank: Int, follower: Bike, bikes: [Bike]) {
+  require is_in_order(ahead, bikes), 0 <= rank < ahead.size
+
+  spec other = bikes[ahead[rank]]
+  spec so_far = total_shelter(ahead[rank..], follower, bikes)
+  claim so_far
+    == total_shelter(ahead[rank + 1..], follower, bikes)
+      + shelter_from(other.position, other.finish, follower.position)
+  claim total_shelter(ahead, follower, bikes) >= so_far
+  claim if other.finish is not none or other.position - follower.position >= shelter_range {
+    total_shelter(ahead, follower, bikes) == total_shelter(ahead[rank + 1..], follower, bikes)
+  }
+
+  prove total_shelter(ahead, follower, bikes)
+    == total_shelter(ahead[..rank], follower, bikes) + so_far
+  prove total_shelter(ahead[..rank], follower, bikes) >= 0
+  if other.finish is not none or other.position - follower.position >= shelter_range {
+    prove every i in 0..rank {
+      shelter_from(bikes[ahead[i]].position, bikes[ahead[i]].finish, follower.position) == 0
+    }
+
+    prove total_shelter(ahead[..rank], follower, bikes) == 0
+  }
+}
