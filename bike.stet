@@ -74,6 +74,10 @@ internal fn Bike.ride(edit self, watts: Watts, shelter: Shelter, course: Course,
     old @position <= @position < course.length
   }
 
+  claim has_ridden((old self).spot(), @spot(), (old self).stride(watts, shelter), ticks, course)
+  claim if @finish is none { @motion.step == @position - old @position }
+  claim @handicap == old @handicap and @brake == old @brake and @flywheel == old @flywheel
+
   if @finish is not none { return }
 
   @motion.advance(work(watts, @handicap), @cursor.grade, shelter)
@@ -130,9 +134,9 @@ internal fn Bike.report(self, place: Int, shelter: Shelter) -> Report {
   }
 }
 
-// A finisher is on the line. Anyone else is short of it, and within a lap of their next line.
+// A finisher rests on the line. Anyone else is short of it, and within a lap of their next line.
 internal spec fn Bike.is_on(self, course: Course) -> Bool {
-  if @finish is not none { return @position == course.length }
+  if @finish is not none { return @position == course.length and @motion.step == 0 }
   @position < course.length and 0 < @next_line - @position <= course.lap_length
 }
 
@@ -154,8 +158,34 @@ pub spec fn leads(
 // Where a rider is in the race, which is all that matters about them to anyone else.
 pub data Spot { position: Distance, finish: Crossing? }
 
-internal spec fn spots(bikes: [Bike]) -> [Spot] {
-  bikes.map(bike => Spot { position: bike.position, finish: bike.finish })
+internal spec fn spots(bikes: [Bike]) -> [Spot] { bikes.map(bike => bike.spot()) }
+
+internal spec fn Bike.spot(self) -> Spot { Spot { position: @position, finish: @finish } }
+
+pub spec fn Report.spot(self) -> Spot { Spot { position: @position, finish: @finish } }
+
+// How far these watts take the rider in the next tick. It doesn't depend on where the finish is.
+internal spec fn Bike.stride(self, watts: Watts, shelter: Shelter) -> Int {
+  claim result >= min(watts, 1)
+
+  @motion.advanced(work(watts, @handicap), @cursor.grade, shelter).step
+}
+
+// What riding `stride` does, in the tick that follows `ticks` whole ones. A finish is the part of
+// that stride that it took to reach the line, and once it's recorded it stays.
+pub spec fn has_ridden(before: Spot, after: Spot, stride: Int, ticks: Int, course: Course) -> Bool {
+  if before.finish is not none { return after == before }
+
+  to_go = course.length - before.position
+  if stride < to_go {
+    return after.finish is none and after.position == before.position + stride
+  }
+
+  after.position == course.length
+    and after.finish is some(crossing)
+    and crossing.ticks == ticks
+    and crossing.gap == to_go
+    and crossing.step == stride
 }
 
 // A number that's larger for a rider who is farther ahead. Any finisher's is above any position.

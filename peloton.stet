@@ -9,13 +9,15 @@ pub module
 // A panic in a tick would leave every brake stuck at its last command.
 must only panic explicitly
 
-import ./bike as bike_module { Bike, leads, spots }
+import ./bike as bike_module { Bike, has_ridden, leads, spots }
 import ./course as course_module
 import ./effort
 import ./flywheel
 import ./pack { Pack, shelter_from }
 import ./road
 import ./timing
+
+pub type Spot = bike_module.Spot
 
 pub type Course = course_module.Course
 pub type CourseError = course_module.CourseError
@@ -61,6 +63,11 @@ pub type Race { pub readonly course: Course, bikes: List<Bike>, pack: Pack, tick
 pub fn Race.new(take course: Course, riders: [Rider]) -> Race fails RaceError {
   claim fails == riders.is_empty()
   claim if succeeds { result.limits() == riders.map(rider => rider.brake_limit) }
+  claim if succeeds {
+    result.course == course
+      and result.ticks == 0
+      and every bike in result.reports() { bike.position == 0 and bike.finish is none }
+  }
 
   if riders.is_empty() { fail :no_riders }
 
@@ -126,9 +133,29 @@ pub fn Race.tick(edit self, efforts: [Watts], edit reports: [Report]) fails Race
     }
   }
 
+  // Each rider goes as far as their own watts take them, and finishes in the tick that gets them to
+  // the line, at the exact fraction of it.
+  spec before = (old self).reports()
+
+  claim @course == old @course
+  claim if succeeds { @ticks == old @ticks + 1 }
+  claim if succeeds {
+    every number, bike in reports {
+      stride = (old @bikes)[number].stride(efforts[number], before[number].shelter)
+      has_ridden(before[number].spot(), bike.spot(), stride, old @ticks, @course)
+        and bike.speed == if bike.finish is none { stride / 10 } else { 0 }
+    }
+  }
+
   if efforts.size != @bikes.size or reports.size != @bikes.size { fail :wrong_count }
 
   for number, edit bike in @bikes {
+    invariant every i in 0..number {
+      was = (old @bikes)[i]
+      stride = was.stride(efforts[i], @pack.shelters[i])
+      has_ridden(was.spot(), @bikes[i].spot(), stride, @ticks, @course)
+    }
+
     bike.pedal(efforts[number])
     bike.ride(efforts[number], @pack.shelters[number], @course, @ticks)
   }
@@ -166,6 +193,17 @@ pub fn Race.set_brake_limit(edit self, number: Int, limit: Torque) fails RaceErr
     chosen == if each == number { limit } else { (old self).limits()[each] }
   }
 
+  // Nothing else that's reported changes, so a finish stays and the motor doesn't jump.
+  claim @course == old @course and @ticks == old @ticks
+  claim every each, was in (old self).reports() {
+    @reports()[each]
+      == if each == number {
+        Report { ..was, brake_command: min(was.brake_command, limit) }
+      } else {
+        was
+      }
+  }
+
   edit bike = @bikes.get(number) else fail :no_such_bike(number)
   bike.set_brake_limit(limit)
   prove spots(@bikes) == spots(old @bikes)
@@ -182,10 +220,18 @@ pub fn Race.order(self) -> [Size] {
   @pack.order
 }
 
-pub fn Race.elapsed(self) -> Duration { tick_length * @ticks }
+pub fn Race.elapsed(self) -> Duration {
+  claim result.micros() == 10_000 * @ticks
+
+  tick_length * @ticks
+}
 
 // Whether everyone has finished. Ticks can go on after that, while the flywheels spin down.
-pub fn Race.is_over(self) -> Bool { @bikes.all(bike => bike.finish is not none) }
+pub fn Race.is_over(self) -> Bool {
+  claim result == every bike in @reports() { bike.finish is not none }
+
+  @bikes.all(bike => bike.finish is not none)
+}
 
 // The brake limit that each rider has chosen, by bike number.
 pub spec fn Race.limits(self) -> [Torque] { @bikes.map(bike => bike.brake.limit) }

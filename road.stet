@@ -41,6 +41,9 @@ internal fn resistance(step: Step, grade: Grade, shelter: Shelter) -> Force {
 
 // Rides for one tick, and leaves how far that went in `step`.
 internal fn Motion.advance(edit self, work: Work, grade: Grade, shelter: Shelter) {
+  // One watt at the smallest handicap moves a bike, on any slope.
+  claim if work >= 2_500_000 { @step > 0 }
+
   energy = @energy + work
   free_step = (energy / energy_per_step_squared).isqrt()
   force = resistance(free_step, grade, shelter)
@@ -48,4 +51,11 @@ internal fn Motion.advance(edit self, work: Work, grade: Grade, shelter: Shelter
   // A bike that stalls goes only as far as its energy pays for, and doesn't roll back.
   @step = if force * free_step > energy { energy / force } else { free_step }
   @energy = energy - force * @step
+}
+
+// What `advance` leaves, for claims, which can't edit.
+internal spec fn Motion.advanced(self, work: Work, grade: Grade, shelter: Shelter) -> Motion {
+  var motion = self
+  motion.advance(work, grade, shelter)
+  motion
 }
