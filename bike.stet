@@ -5,7 +5,7 @@ import ./course { Course, Cursor, Distance, Grade }
 import ./effort { Handicap, Watts, no_handicap, tick_length, work }
 import ./flywheel { Flywheel, Torque }
 import ./road { Motion, Shelter, resistance }
-import ./timing { Crossing, Laps, Ticks, is_earlier, moment }
+import ./timing { Crossing, Laps, Ticks, has_added_a_lap, is_earlier, moment }
 
 // There's no default limit, since only the rider can say what's safe for them.
 pub data Rider { brake_limit: Torque, handicap: Handicap = no_handicap }
@@ -62,8 +62,8 @@ internal fn Bike.pedal(edit self, watts: Watts) {
 // Steps the virtual bike through the tick that follows `ticks` whole ones. It doesn't read the
 // brake or the flywheel, or else a low limit would be a way to cheat.
 internal fn Bike.ride(edit self, watts: Watts, shelter: Shelter, course: Course, ticks: Ticks) {
-  proved require @is_on(course)
-  claim @is_on(course)
+  proved require @is_on(course) and @is_timed_within(ticks)
+  claim @is_on(course) and @is_timed_within(ticks + 1)
 
   // A finish is measured from where the tick began, and is never changed afterward.
   claim if old @finish is not none {
@@ -76,6 +76,7 @@ internal fn Bike.ride(edit self, watts: Watts, shelter: Shelter, course: Course,
 
   claim has_ridden((old self).spot(), @spot(), (old self).stride(watts, shelter), ticks, course)
   claim if @finish is none { @motion.step == @position - old @position }
+  claim has_timed(old @laps, @laps, old @position, (old self).stride(watts, shelter), ticks, course)
   claim @handicap == old @handicap and @brake == old @brake and @flywheel == old @flywheel
 
   if @finish is not none { return }
@@ -84,6 +85,7 @@ internal fn Bike.ride(edit self, watts: Watts, shelter: Shelter, course: Course,
   step = @motion.step
 
   // A lap is at least a meter and a step at most one, so a tick can't end two laps.
+  proof the_finish_is_a_line(@laps.completed, course.lap_length, course.length)
   if step >= @next_line - @position {
     @laps.record(Crossing { ticks, gap: @next_line - @position, step })
     @next_line += course.lap_length
@@ -135,9 +137,38 @@ internal fn Bike.report(self, place: Int, shelter: Shelter) -> Report {
 }
 
 // A finisher rests on the line. Anyone else is short of it, and within a lap of their next line.
+// Every line that they've passed has been counted.
 internal spec fn Bike.is_on(self, course: Course) -> Bool {
-  if @finish is not none { return @position == course.length and @motion.step == 0 }
-  @position < course.length and 0 < @next_line - @position <= course.lap_length
+  @laps.completed >= 0
+    and @next_line == (@laps.completed + 1) * course.lap_length
+    and 0 < @next_line - @position <= course.lap_length
+    and if @finish is some(crossing) {
+      @position == course.length and @motion.step == 0 and @laps.total == crossing.time()
+    } else {
+      @position < course.length
+    }
+}
+
+internal spec fn Bike.is_timed_within(self, ticks: Int) -> Bool {
+  0 <= @laps.total.micros() <= ticks * 10_000
+}
+
+// What riding `stride` from `position` does to the laps. One ends exactly when the stride reaches
+// the next line, and it's timed from the part of the stride that got there.
+pub spec fn has_timed(
+  before: Laps,
+  after: Laps,
+  position: Int,
+  stride: Int,
+  ticks: Ticks,
+  course: Course,
+) -> Bool {
+  to_go = (before.completed + 1) * course.lap_length - position
+  if position == course.length or stride < to_go { return after == before }
+
+  has_added_a_lap(before, after)
+    and 0 < to_go
+    and after.total.micros() == ticks * 10_000 + (to_go * 10_000).ceil_div(stride)
 }
 
 // Whether one rider is ahead of another. Finishers come first, by the exact moment that they
@@ -163,6 +194,22 @@ internal spec fn spots(bikes: [Bike]) -> [Spot] { bikes.map(bike => bike.spot())
 internal spec fn Bike.spot(self) -> Spot { Spot { position: @position, finish: @finish } }
 
 pub spec fn Report.spot(self) -> Spot { Spot { position: @position, finish: @finish } }
+
+// What `pedal` and `ride` leave, for claims, which can't edit.
+internal spec fn Bike.moved(
+  self,
+  watts: Watts,
+  shelter: Shelter,
+  course: Course,
+  ticks: Ticks,
+) -> Bike {
+  require @is_on(course), @is_timed_within(ticks)
+
+  var bike = self
+  bike.pedal(watts)
+  bike.ride(watts, shelter, course, ticks)
+  bike
+}
 
 // How far these watts take the rider in the next tick. It doesn't depend on where the finish is.
 internal spec fn Bike.stride(self, watts: Watts, shelter: Shelter) -> Int {
@@ -197,4 +244,14 @@ internal proof fn standing_is_the_lead(a: Bike, b: Bike) {
   claim (a.standing() > b.standing()) == leads(a.position, a.finish, b.position, b.finish)
 
   prove a.is_ahead_of(b) == (a.standing() > b.standing())
+}
+
+// So the next line is never beyond the finish.
+proof fn the_finish_is_a_line(laps: Int, lap_length: Int, length: Int) {
+  require lap_length > 0, length > 0, length % lap_length == 0, 0 <= laps * lap_length < length
+  claim (laps + 1) * lap_length <= length
+
+  prove laps < length / lap_length
+
+  mul_monotonic(laps + 1, length / lap_length, lap_length)
 }

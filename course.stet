@@ -34,14 +34,22 @@ pub type Course {
   pub readonly lap_length: Distance,
   pub readonly length: Distance,
 } where slopes.size >= 1, meter <= lap_length <= length
+  claim @length % @lap_length == 0
 
 // The segments make up one lap. It needn't end at the height where it began.
 pub fn Course.new(segments: [Segment], laps: Int = 1) -> Course fails CourseError {
+  claim if succeeds {
+    result.lap_length == segments.sum(segment => segment.meters) * meter
+      and result.length == laps * result.lap_length
+  }
+
   if segments.is_empty() { fail :no_segments }
   if laps < 1 { fail :no_laps }
 
   var slopes = List<Slope>(), lap_length: Distance = 0
-  for segment in segments {
+  for index, segment in segments {
+    invariant lap_length == segments[..index].sum(each => each.meters) * meter
+
     if segment.meters > (max_distance - lap_length) / meter { fail :too_long }
     lap_length += segment.meters * meter
     slopes.push(Slope { end: lap_length, grade: segment.grade })

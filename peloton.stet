@@ -9,7 +9,7 @@ pub module
 // A panic in a tick would leave every brake stuck at its last command.
 must only panic explicitly
 
-import ./bike as bike_module { Bike, has_ridden, leads, spots }
+import ./bike as bike_module { Bike, has_ridden, has_timed, leads, spots }
 import ./course as course_module
 import ./effort
 import ./flywheel
@@ -56,7 +56,7 @@ RaceError is Shown {
 // A bike's number is its rider's index in the list that `new` was given.
 pub type Race { pub readonly course: Course, bikes: List<Bike>, pack: Pack, ticks: Ticks = 0 }
   claim @pack.order.size == @bikes.size
-  claim every bike in @bikes { bike.is_on(@course) }
+  claim every bike in @bikes { bike.is_on(@course) and bike.is_timed_within(@ticks) }
   claim @pack.describes(spots(@bikes))
 
 // Lines everyone up level on the start line, at rest and with their brakes released.
@@ -64,9 +64,9 @@ pub fn Race.new(take course: Course, riders: [Rider]) -> Race fails RaceError {
   claim fails == riders.is_empty()
   claim if succeeds { result.limits() == riders.map(rider => rider.brake_limit) }
   claim if succeeds {
-    result.course == course
-      and result.ticks == 0
-      and every bike in result.reports() { bike.position == 0 and bike.finish is none }
+    result.course == course and result.ticks == 0 and every bike in result.reports() {
+      bike.position == 0 and bike.finish is none and bike.laps == Laps.none_yet()
+    }
   }
 
   if riders.is_empty() { fail :no_riders }
@@ -90,6 +90,13 @@ pub fn Race.reports(self) -> List<Report> {
   claim every bike in result {
     bike.shelter
       == min(400, result.sum(other => shelter_from(other.position, other.finish, bike.position)))
+  }
+
+  // Every lap that's been ridden is counted, and the last one ends at the finishing time.
+  claim every bike in result {
+    bike.laps.completed == bike.position / @course.lap_length
+      and (bike.finish is not none) == (bike.position == @course.length)
+      and if bike.finish is some(crossing) { bike.laps.total == crossing.time() }
   }
 
   List.filled_by(
@@ -143,6 +150,14 @@ pub fn Race.tick(edit self, efforts: [Watts], edit reports: [Report]) fails Race
     every number, bike in reports {
       stride = (old @bikes)[number].stride(efforts[number], before[number].shelter)
       has_ridden(before[number].spot(), bike.spot(), stride, old @ticks, @course)
+        and has_timed(
+          before[number].laps,
+          bike.laps,
+          before[number].position,
+          stride,
+          old @ticks,
+          @course,
+        )
         and bike.speed == if bike.finish is none { stride / 10 } else { 0 }
     }
   }
@@ -151,9 +166,7 @@ pub fn Race.tick(edit self, efforts: [Watts], edit reports: [Report]) fails Race
 
   for number, edit bike in @bikes {
     invariant every i in 0..number {
-      was = (old @bikes)[i]
-      stride = was.stride(efforts[i], @pack.shelters[i])
-      has_ridden(was.spot(), @bikes[i].spot(), stride, @ticks, @course)
+      @bikes[i] == (old @bikes)[i].moved(efforts[i], @pack.shelters[i], @course, @ticks)
     }
 
     bike.pedal(efforts[number])

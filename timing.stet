@@ -14,6 +14,10 @@ pub data Crossing { ticks: Ticks, gap: Step, step: Step } where 0 < gap <= step
 
 // The time since the start, rounded up to a microsecond. Places don't depend on this rounding.
 pub fn Crossing.time(self) -> Duration {
+  spec exact = (@ticks * @step + @gap) * 10_000
+  claim (result.micros() - 1) * @step < exact <= result.micros() * @step
+  claim @ticks * 10_000 < result.micros() <= (@ticks + 1) * 10_000
+
   tick_length * @ticks + (tick_length.micros() * @gap).ceil_div(@step) * 1us
 }
 
@@ -38,12 +42,29 @@ pub type Laps {
 internal fn Laps.none_yet() -> Laps { Laps {} }
 
 internal fn Laps.record(edit self, crossing: Crossing) {
+  claim if 0s <= old @total < crossing.time() { has_added_a_lap(old self, self) }
+  claim @total == crossing.time() and @completed == old @completed + 1
+
   // Rounding the crossings, and not each lap, keeps the laps adding up to the total.
   lap = crossing.time() - @total
   @total = crossing.time()
   @last = lap
   @best = min(lap, @best else lap)
   @completed += 1
+}
+
+// The lap that was added is the time since the one before it ended.
+pub spec fn has_added_a_lap(before: Laps, after: Laps) -> Bool {
+  after.completed == before.completed + 1
+    and after.last is some(lap)
+    and lap > 0s
+    and after.total.micros() == before.total.micros() + lap.micros()
+    and after.best == min(lap, before.best else lap)
+}
+
+// Rounding never shows the winner of a close finish with the slower time.
+pub proof fn times_follow_finishes(a: Crossing, b: Crossing) {
+  claim if is_earlier(a, b) { a.time() <= b.time() }
 }
 
 // Whether `a.ticks + a.gap / a.step` is less than the same for b, in exact fractions.
