@@ -1,10 +1,10 @@
 // One rider: their stationary bike, and their virtual one on the course.
 
-import ./brake { Brake, road_feel }
+import ./brake { Brake, road_feel, torque_for }
 import ./course { Course, Cursor, Distance, Grade }
 import ./effort { Handicap, Watts, no_handicap, tick_length, work }
 import ./flywheel { Flywheel, Torque }
-import ./road { Motion, Shelter, resistance }
+import ./road { Motion, Shelter, force_at, resistance }
 import ./timing { Crossing, Laps, Ticks, has_added_a_lap, is_earlier, moment }
 
 // There's no default limit, since only the rider can say what's safe for them.
@@ -103,6 +103,8 @@ internal fn Bike.ride(edit self, watts: Watts, shelter: Shelter, course: Course,
 
 // Commands the brake for the road where the rider now is, or releases it after the finish.
 internal fn Bike.feel_road(edit self, shelter: Shelter) {
+  claim @brake.command == min(@road_torque(shelter), @brake.limit)
+
   force = resistance(@motion.step, @cursor.grade, shelter)
   @brake.request(if @finish is none { road_feel(force, @handicap, @flywheel.turn) } else { 0 })
 }
@@ -209,6 +211,12 @@ internal spec fn Bike.moved(
   bike.pedal(watts)
   bike.ride(watts, shelter, course, ticks)
   bike
+}
+
+// What the road asks of the brake, before the rider's limit.
+internal spec fn Bike.road_torque(self, shelter: Shelter) -> Int {
+  if @finish is not none { return 0 }
+  torque_for(force_at(@motion.step, @cursor.grade, shelter), @handicap, @flywheel.turn)
 }
 
 // How far these watts take the rider in the next tick. It doesn't depend on where the finish is.

@@ -1,9 +1,10 @@
 // The brake on a flywheel: what the road asks of it, the rider's limit, and the slow motor that
 // sets it.
 
+import ./course { Grade }
 import ./effort { Handicap, no_handicap }
 import ./flywheel { Torque, Turn }
-import ./road { Force }
+import ./road { Force, Shelter, Step, resistance }
 
 // The motor moves the brake by 10 N m in a second.
 const motor_step = 100
@@ -31,6 +32,8 @@ internal fn Brake.released(limit: Torque) -> Brake { Brake { limit } }
 // The torque that lets a rider feel the road. A handicap lightens it by as much as it adds to the
 // rider's watts, so that riders who keep pace with each other pedal at about the same cadence.
 internal fn road_feel(force: Force, handicap: Handicap, turn: Turn) -> Size {
+  claim result == torque_for(force, handicap, turn)
+
   // A brake can't drive the pedals, however steep the descent.
   torque = max(base_torque + force * lever_millimeters / 1000, 0)
   torque * no_handicap / handicap * min(turn, stall_turn) / stall_turn
@@ -59,5 +62,37 @@ internal fn Brake.run_motor(edit self) {
   claim (@applied - old @applied).abs() <= motor_step
   claim @applied <= max(@limit, old @applied - motor_step)
 
+  claim @applied == motor_after(old @applied, @command)
+
   @applied = @command.clamp(@applied - motor_step, @applied + motor_step)
+}
+
+// 8 N m plus the road's force on a 0.4 m lever, over the handicap, and eased off below 40 rpm.
+internal spec fn torque_for(force: Int, handicap: Handicap, turn: Turn) -> Int {
+  full = max(8000 + force * 2 / 5, 0) * 1000 / handicap
+  if turn >= 42_000 { full } else { full * turn / 42_000 }
+}
+
+// The motor goes straight toward its command at 10 N m a second, and stops there.
+pub spec fn motor_after(applied: Int, command: Int) -> Int {
+  if command > applied { min(command, applied + 100) } else { max(command, applied - 100) }
+}
+
+// The harms, from the saddle: a steeper road that feels lighter, shelter that feels heavier, or
+// pedals that spin free on a climb.
+pub proof fn harder_is_never_lighter(
+  step: Step,
+  easy: Grade,
+  hard: Grade,
+  sheltered: Shelter,
+  exposed: Shelter,
+  handicap: Handicap,
+  turn: Turn,
+) {
+  require easy <= hard, exposed <= sheltered
+
+  spec light = road_feel(resistance(step, easy, sheltered), handicap, turn)
+  spec heavy = road_feel(resistance(step, hard, exposed), handicap, turn)
+  claim light <= heavy
+  claim if hard >= 0 and turn >= stall_turn { heavy >= 2000 }
 }

@@ -10,6 +10,7 @@ pub module
 must only panic explicitly
 
 import ./bike as bike_module { Bike, has_ridden, has_timed, leads, spots }
+import ./brake { motor_after }
 import ./course as course_module
 import ./effort
 import ./flywheel
@@ -65,7 +66,10 @@ pub fn Race.new(take course: Course, riders: [Rider]) -> Race fails RaceError {
   claim if succeeds { result.limits() == riders.map(rider => rider.brake_limit) }
   claim if succeeds {
     result.course == course and result.ticks == 0 and every bike in result.reports() {
-      bike.position == 0 and bike.finish is none and bike.laps == Laps.none_yet()
+      bike.position == 0
+        and bike.finish is none
+        and bike.laps == Laps.none_yet()
+        and bike.brake_applied == 0
     }
   }
 
@@ -113,6 +117,8 @@ pub fn Race.tick(edit self, efforts: [Watts], edit reports: [Report]) fails Race
   claim terminates
   claim fails == (efforts.size != @bikes.size or reports.size != @bikes.size)
 
+  spec before = (old self).reports()
+
   // So all that's claimed of `reports` holds after each tick.
   claim if succeeds { reports == @reports() } else { self == old self and reports == old reports }
 
@@ -120,6 +126,16 @@ pub fn Race.tick(edit self, efforts: [Watts], edit reports: [Report]) fails Race
   claim @limits() == (old self).limits()
   claim if succeeds {
     every number, bike in reports { bike.brake_command <= @limits()[number] }
+  }
+
+  // Up to that limit it's commanded just what the road asks, and its motor follows the last
+  // command.
+  claim if succeeds {
+    every number, bike in reports {
+      bike.brake_command == min(@bikes[number].road_torque(bike.shelter), @limits()[number])
+        and bike.brake_applied
+          == motor_after(before[number].brake_applied, before[number].brake_command)
+    }
   }
 
   // One rider is placed above another exactly when they're ahead, whatever their bike numbers.
@@ -142,8 +158,6 @@ pub fn Race.tick(edit self, efforts: [Watts], edit reports: [Report]) fails Race
 
   // Each rider goes as far as their own watts take them, and finishes in the tick that gets them to
   // the line, at the exact fraction of it.
-  spec before = (old self).reports()
-
   claim @course == old @course
   claim if succeeds { @ticks == old @ticks + 1 }
   claim if succeeds {
@@ -178,14 +192,6 @@ pub fn Race.tick(edit self, efforts: [Watts], edit reports: [Report]) fails Race
 
   spec moved = @bikes
   for number, edit bike in @bikes {
-    invariant every i in 0..number {
-      reports[i].position == moved[i].position
-        and reports[i].finish == moved[i].finish
-        and reports[i].place == @pack.places[i]
-        and reports[i].shelter == @pack.shelters[i]
-        and reports[i].brake_command <= moved[i].brake.limit
-    }
-
     invariant every i in 0..number {
       reports[i] == @bikes[i].report(@pack.places[i], @pack.shelters[i])
     }

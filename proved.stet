@@ -43,3 +43,32 @@ pub fn laps_add_up(
     }
   )
 }
+
+// For a rider who keeps the limit that they began with, the brake itself never goes above it,
+// whatever anyone else does.
+pub fn motor_keeps_to_the_limit(
+  take course: Course,
+  riders: [Rider],
+  calls: [Call],
+  number: Size,
+) -> Bool {
+  require number < riders.size
+  claim succeeds and result
+
+  var race = Race.new(course, riders)
+  var reports = race.reports()
+  for call in calls {
+    invariant race.reports().size == riders.size
+    invariant race.limits()[number] == riders[number].brake_limit
+    invariant race.reports()[number].brake_applied <= riders[number].brake_limit
+
+    match call {
+      :set_brake_limit(bike, limit) => if bike != number {
+        race.set_brake_limit(bike, limit) catch _ {}
+      }
+      :tick(efforts) => race.tick(efforts, edit reports) catch _ {}
+    }
+  }
+
+  race.reports()[number].brake_applied <= riders[number].brake_limit
+}

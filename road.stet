@@ -35,6 +35,8 @@ pub type Motion { energy: Energy = 0, pub readonly step: Step = 0 }
 internal fn Motion.at_rest() -> Motion { Motion {} }
 
 internal fn resistance(step: Step, grade: Grade, shelter: Shelter) -> Force {
+  claim result == force_at(step, grade, shelter)
+
   drag = step * step * (1000 - shelter) / (step_squared_per_drag * 1000)
   weight_newtons * (grade + rolling_grade) + drag
 }
@@ -58,4 +60,9 @@ internal spec fn Motion.advanced(self, work: Work, grade: Grade, shelter: Shelte
   var motion = self
   motion.advance(work, grade, shelter)
   motion
+}
+
+// 785 N of weight on the slope and the tires, and 0.2 N of drag at 1 m/s, less the shelter.
+internal spec fn force_at(step: Int, grade: Int, shelter: Int) -> Int {
+  785 * (grade + 4) + step * step * (1000 - shelter) / 500_000_000
 }
