@@ -88,8 +88,14 @@ internal fn Bike.ride(edit self, watts: Watts, shelter: Shelter, course: Course,
   proof the_finish_is_a_line(@laps.completed, course.lap_length, course.length)
   if step >= @next_line - @position {
     @laps.record(Crossing { ticks, gap: @next_line - @position, step })
+    prove @laps.total.micros()
+      == ticks * 10_000 + ((@next_line - @position) * 10_000).ceil_div(step)
     @next_line += course.lap_length
   }
+
+  // The laps are settled here, which keeps this proof apart from the cursor's.
+  prove step == (old self).stride(watts, shelter)
+  prove has_timed(old @laps, @laps, @position, step, ticks, course)
 
   if step >= course.length - @position {
     @finish = Crossing { ticks, gap: course.length - @position, step }
@@ -139,7 +145,7 @@ internal fn Bike.report(self, place: Int, shelter: Shelter) -> Report {
 }
 
 // A finisher rests on the line. Anyone else is short of it, and within a lap of their next line.
-// Every line that they've passed has been counted.
+// Every line that they've passed has been counted, and their cursor is on the right slope.
 internal spec fn Bike.is_on(self, course: Course) -> Bool {
   @laps.completed >= 0
     and @next_line == (@laps.completed + 1) * course.lap_length
@@ -147,7 +153,7 @@ internal spec fn Bike.is_on(self, course: Course) -> Bool {
     and if @finish is some(crossing) {
       @position == course.length and @motion.step == 0 and @laps.total == crossing.time()
     } else {
-      @position < course.length
+      @position < course.length and course.is_under(@cursor, @position)
     }
 }
 

@@ -35,6 +35,7 @@ pub type Course {
   pub readonly length: Distance,
 } where slopes.size >= 1, meter <= lap_length <= length
   claim @length % @lap_length == 0
+  claim are_in_order(@slopes) and @slopes[@slopes.size - 1].end == @lap_length
 
 // The segments make up one lap. It needn't end at the height where it began.
 pub fn Course.new(segments: [Segment], laps: Int = 1) -> Course fails CourseError {
@@ -43,12 +44,16 @@ pub fn Course.new(segments: [Segment], laps: Int = 1) -> Course fails CourseErro
       and result.length == laps * result.lap_length
   }
 
+  claim if succeeds { lays_out(result.slopes, segments) }
+
   if segments.is_empty() { fail :no_segments }
   if laps < 1 { fail :no_laps }
 
   var slopes = List<Slope>(), lap_length: Distance = 0
   for index, segment in segments {
     invariant lap_length == segments[..index].sum(each => each.meters) * meter
+    invariant lays_out(slopes, segments[..index]) and are_in_order(slopes)
+    invariant lap_length == start_of(slopes, index)
 
     if segment.meters > (max_distance - lap_length) / meter { fail :too_long }
     lap_length += segment.meters * meter
@@ -63,15 +68,54 @@ pub fn Course.new(segments: [Segment], laps: Int = 1) -> Course fails CourseErro
 pub type Cursor { index: Size, end: Int, pub readonly grade: Grade }
 
 internal fn Course.start(self) -> Cursor {
+  claim @is_under(result, 0)
+
   Cursor { index: 0, end: @slopes[0].end, grade: @slopes[0].grade }
 }
 
 // Moves the cursor on to the slope under `position`. That may be at most a meter past the last
 // position, so that no slope is skipped.
 internal fn Course.follow(self, edit cursor: Cursor, position: Distance) {
+  claim every last in max(position - meter, 0)..=position {
+    if @is_under(old cursor, last) { @is_under(cursor, position) }
+  }
+
   if position < cursor.end { return }
 
   index = if cursor.index + 1 < @slopes.size { cursor.index + 1 } else { 0 }
   lap_start = position - position % @lap_length
   cursor = Cursor { index, end: lap_start + @slopes[index].end, grade: @slopes[index].grade }
 }
+
+// The grade of the first slope that ends beyond this point of the lap.
+pub spec fn Course.grade_at(self, position: Int) -> Int {
+  @slopes.first_where(slope => position % @lap_length < slope.end)?.grade else 0
+}
+
+internal spec fn Course.is_under(self, cursor: Cursor, position: Int) -> Bool {
+  opaque
+
+  claim if result { cursor.grade == @grade_at(position) }
+
+  into_lap = position % @lap_length
+  cursor.index < @slopes.size
+    and start_of(@slopes, cursor.index) <= into_lap < @slopes[cursor.index].end
+    and cursor.end == position - into_lap + @slopes[cursor.index].end
+    and cursor.grade == @slopes[cursor.index].grade
+}
+
+// Each segment has become a slope of its own grade, which ends where their meters add up to.
+spec fn lays_out(slopes: [Slope], segments: [Segment]) -> Bool {
+  slopes.size == segments.size and every index, slope in slopes {
+    slope.grade == segments[index].grade
+      and slope.end == segments[..index + 1].sum(segment => segment.meters) * meter
+  }
+}
+
+spec fn are_in_order(slopes: [Slope]) -> Bool {
+  every j, slope in slopes {
+    slope.end >= meter and every i in 0..j { slopes[i].end + meter <= slope.end }
+  }
+}
+
+spec fn start_of(slopes: [Slope], index: Int) -> Int { slopes.get(index - 1)?.end else 0 }

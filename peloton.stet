@@ -103,6 +103,10 @@ pub fn Race.reports(self) -> List<Report> {
       and if bike.finish is some(crossing) { bike.laps.total == crossing.time() }
   }
 
+  claim every bike in result {
+    bike.finish is not none or bike.grade == @course.grade_at(bike.position)
+  }
+
   List.filled_by(
     @bikes.size,
     number => @bikes[number].report(@pack.places[number], @pack.shelters[number]),
