@@ -219,6 +219,30 @@ internal spec fn Bike.moved(
   bike
 }
 
+// What `feel_road` leaves.
+internal spec fn Bike.commanded(self, shelter: Shelter) -> Bike {
+  var bike = self
+  bike.feel_road(shelter)
+  bike
+}
+
+// The same rider in the same state on the road, whatever their brake and flywheel are doing.
+internal spec fn Bike.races_like(self, other: Bike) -> Bool {
+  self == Bike { ..other, brake: @brake, flywheel: @flywheel }
+}
+
+internal proof fn pedals_do_not_move_the_bike(
+  a: Bike,
+  b: Bike,
+  watts: Watts,
+  shelter: Shelter,
+  course: Course,
+  ticks: Ticks,
+) {
+  require a.is_on(course), a.is_timed_within(ticks), a.races_like(b)
+  claim a.moved(watts, shelter, course, ticks).races_like(b.moved(watts, shelter, course, ticks))
+}
+
 // What the road asks of the brake, before the rider's limit.
 internal spec fn Bike.road_torque(self, shelter: Shelter) -> Int {
   if @finish is not none { return 0 }

@@ -55,7 +55,12 @@ RaceError is Shown {
 }
 
 // A bike's number is its rider's index in the list that `new` was given.
-pub type Race { pub readonly course: Course, bikes: List<Bike>, pack: Pack, ticks: Ticks = 0 }
+pub type Race {
+  pub readonly course: Course,
+  internal readonly bikes: List<Bike>,
+  internal readonly pack: Pack,
+  internal readonly ticks: Ticks = 0,
+}
   claim @pack.order.size == @bikes.size
   claim every bike in @bikes { bike.is_on(@course) and bike.is_timed_within(@ticks) }
   claim @pack.describes(spots(@bikes))
@@ -71,6 +76,10 @@ pub fn Race.new(take course: Course, riders: [Rider]) -> Race fails RaceError {
         and bike.laps == Laps.none_yet()
         and bike.brake_applied == 0
     }
+  }
+
+  claim if succeeds {
+    result.bikes == riders.map(rider => Bike.at_start(rider, result.course))
   }
 
   if riders.is_empty() { fail :no_riders }
@@ -180,6 +189,15 @@ pub fn Race.tick(edit self, efforts: [Watts], edit reports: [Report]) fails Race
     }
   }
 
+  // A bike is stepped by its own watts and its shelter, and by nothing else.
+  claim if succeeds {
+    every number, was in old @bikes {
+      @bikes[number]
+        == was.moved(efforts[number], (old @pack).shelters[number], @course, old @ticks)
+          .commanded(@pack.shelters[number])
+    }
+  }
+
   if efforts.size != @bikes.size or reports.size != @bikes.size { fail :wrong_count }
 
   for number, edit bike in @bikes {
@@ -215,6 +233,8 @@ pub fn Race.set_brake_limit(edit self, number: Int, limit: Torque) fails RaceErr
   claim every each, chosen in @limits() {
     chosen == if each == number { limit } else { (old self).limits()[each] }
   }
+
+  claim every each, bike in @bikes { bike.races_like((old @bikes)[each]) }
 
   // Nothing else that's reported changes, so a finish stays and the motor doesn't jump.
   claim @course == old @course and @ticks == old @ticks

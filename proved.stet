@@ -1,7 +1,8 @@
 // Rules about whole races, and not single calls. Each function makes the calls that a user would,
 // and is only here to be proved.
 
-import ./peloton { Course, Race, Rider, Torque, Watts }
+import ./bike { pedals_do_not_move_the_bike, spots }
+import ./peloton { Course, Race, Report, Rider, Torque, Watts }
 
 // Everything that a caller can do to a race.
 pub type Call = tick(List<Watts>) | set_brake_limit(Int, Torque)
@@ -71,4 +72,80 @@ pub fn motor_keeps_to_the_limit(
   }
 
   race.reports()[number].brake_applied <= riders[number].brake_limit
+}
+
+// Runs a race twice, with the same handicaps and watts. The second begins with any other limits,
+// and ignores every change of limit. Only the brakes and the cadences can differ.
+pub fn limits_do_not_change_the_race(
+  course: Course,
+  riders: [Rider],
+  others: [Rider],
+  calls: [Call],
+) -> ProofOnly<Bool> {
+  require riders.size > 0,
+    riders.map(rider => rider.handicap) == others.map(rider => rider.handicap)
+  claim succeeds and result
+
+  var race = Race.new(course, riders), other = Race.new(course, others)
+  for call in calls {
+    invariant race_alike(race, other)
+
+    match call {
+      :set_brake_limit(bike, limit) => race.set_brake_limit(bike, limit) catch _ {}
+      :tick(efforts) => tick_alike(edit race, edit other, efforts)
+    }
+  }
+
+  proof alike_races_have_one_pack(race, other)
+  proof_only(race.reports().map(without_pedals) == other.reports().map(without_pedals))
+}
+
+spec fn without_pedals(report: Report) -> Report {
+  Report { ..report, brake_command: 0, brake_applied: 0, rpm: 0 }
+}
+
+fn tick_alike(edit race: Race, edit other: Race, efforts: [Watts]) {
+  proved require race_alike(race, other)
+  claim race_alike(race, other)
+
+  proof alike_races_have_one_pack(race, other)
+  prove every number, bike in race.bikes {
+    if number < efforts.size {
+      bike.moved(efforts[number], race.pack.shelters[number], race.course, race.ticks).races_like(
+        other.bikes[number].moved(
+          efforts[number],
+          other.pack.shelters[number],
+          other.course,
+          other.ticks,
+        )
+      )
+    }
+  } by {
+    pedals_do_not_move_the_bike(
+      bike,
+      other.bikes[number],
+      efforts[number],
+      race.pack.shelters[number],
+      race.course,
+      race.ticks,
+    )
+  }
+
+  var reports = race.reports()
+  race.tick(efforts, edit reports) catch _ {}
+  other.tick(efforts, edit reports) catch _ {}
+}
+
+spec fn race_alike(race: Race, other: Race) -> Bool {
+  race.course == other.course
+    and race.ticks == other.ticks
+    and race.bikes.size == other.bikes.size
+    and every number, bike in race.bikes { bike.races_like(other.bikes[number]) }
+}
+
+proof fn alike_races_have_one_pack(race: Race, other: Race) {
+  require race_alike(race, other)
+  claim race.pack.places == other.pack.places and race.pack.shelters == other.pack.shelters
+
+  prove spots(race.bikes) == spots(other.bikes)
 }
