@@ -226,6 +226,13 @@ internal spec fn Bike.commanded(self, shelter: Shelter) -> Bike {
   bike
 }
 
+// What `set_brake_limit` leaves.
+internal spec fn Bike.limited(self, limit: Torque) -> Bike {
+  var bike = self
+  bike.set_brake_limit(limit)
+  bike
+}
+
 // The same rider in the same state on the road, whatever their brake and flywheel are doing.
 internal spec fn Bike.races_like(self, other: Bike) -> Bool {
   self == Bike { ..other, brake: @brake, flywheel: @flywheel }

@@ -234,7 +234,9 @@ pub fn Race.set_brake_limit(edit self, number: Int, limit: Torque) fails RaceErr
     chosen == if each == number { limit } else { (old self).limits()[each] }
   }
 
-  claim every each, bike in @bikes { bike.races_like((old @bikes)[each]) }
+  claim every each, was in old @bikes {
+    @bikes[each] == if each == number { was.limited(limit) } else { was }
+  }
 
   // Nothing else that's reported changes, so a finish stays and the motor doesn't jump.
   claim @course == old @course and @ticks == old @ticks

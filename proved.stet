@@ -3,6 +3,7 @@
 
 import ./bike { pedals_do_not_move_the_bike, spots }
 import ./peloton { Course, Race, Report, Rider, Torque, Watts }
+import ./reordering { lists_everyone, reordering_keeps_items }
 
 // Everything that a caller can do to a race.
 pub type Call = tick(List<Watts>) | set_brake_limit(Int, Torque)
@@ -148,4 +149,73 @@ proof fn alike_races_have_one_pack(race: Race, other: Race) {
   claim race.pack.places == other.pack.places and race.pack.shelters == other.pack.shelters
 
   prove spots(race.bikes) == spots(other.bikes)
+}
+
+// Runs a race twice. In the second, bike n has the rider who was on bike `seats[n]` in the first,
+// with their watts and their changes of limit. Each rider gets just the same reports in both.
+pub fn bike_numbers_do_not_change_the_race(
+  course: Course,
+  riders: [Rider],
+  seats: [Size],
+  calls: [Call],
+) -> Bool {
+  proved require riders.size > 0 and seats.size == riders.size and lists_everyone(seats)
+  claim succeeds and result
+
+  var race = Race.new(course, riders), swapped = Race.new(course, seats.map(seat => riders[seat]))
+  for call in calls {
+    invariant is_reseated(race, swapped, seats)
+
+    match call {
+      :set_brake_limit(bike, limit) => if seats.get(bike) is some(seat) {
+        race.set_brake_limit(seat, limit)
+        swapped.set_brake_limit(bike, limit)
+      }
+      :tick(efforts) => if efforts.size == seats.size {
+        tick_reseated(edit race, edit swapped, seats, efforts)
+      }
+    }
+  }
+
+  proof seats_keep_their_pack(race, swapped, seats)
+  reports = race.reports()
+  swapped.reports() == seats.map(seat => reports[seat])
+}
+
+fn tick_reseated(edit race: Race, edit swapped: Race, seats: [Size], efforts: [Watts]) {
+  proved require is_reseated(race, swapped, seats) and efforts.size == seats.size
+  claim succeeds and is_reseated(race, swapped, seats)
+
+  proof seats_keep_their_pack(race, swapped, seats)
+  var reports = race.reports()
+  race.tick(efforts, edit reports)
+  swapped.tick(seats.map(seat => efforts[seat]), edit reports)
+
+  // The new spots are the same, so the new shelters are, and so the new commands are.
+  prove every number, seat in seats { swapped.bikes[number].spot() == race.bikes[seat].spot() }
+  proof seats_keep_their_pack(race, swapped, seats)
+}
+
+spec fn is_reseated(race: Race, swapped: Race, seats: [Size]) -> Bool {
+  race.course == swapped.course
+    and race.ticks == swapped.ticks
+    and race.bikes.size == seats.size
+    and swapped.bikes.size == seats.size
+    and lists_everyone(seats)
+    and every number, seat in seats { swapped.bikes[number] == race.bikes[seat] }
+}
+
+// A place is a count and a shelter is a sum, so neither depends on the order of the field.
+proof fn seats_keep_their_pack(race: Race, swapped: Race, seats: [Size]) {
+  require race.bikes.size == seats.size, swapped.bikes.size == seats.size, lists_everyone(seats)
+  require every number, seat in seats { swapped.bikes[number].spot() == race.bikes[seat].spot() }
+  claim every number, seat in seats {
+    swapped.pack.places[number] == race.pack.places[seat]
+      and swapped.pack.shelters[number] == race.pack.shelters[seat]
+  }
+
+  spec field = spots(race.bikes)
+  reordering_keeps_items(field, seats)
+  prove spots(swapped.bikes) == seats.map(seat => field[seat])
+  prove is_permutation(spots(swapped.bikes), field)
 }
