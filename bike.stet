@@ -32,7 +32,7 @@ pub data Report {
 internal type Bike {
   internal readonly brake: Brake,
   flywheel: Flywheel,
-  handicap: Handicap,
+  internal readonly handicap: Handicap,
   motion: Motion,
   internal readonly position: Distance = 0,
   cursor: Cursor,

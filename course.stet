@@ -39,10 +39,10 @@ pub type Course {
 
 // The segments make up one lap. It needn't end at the height where it began.
 pub fn Course.new(segments: [Segment], laps: Int = 1) -> Course fails CourseError {
-  claim if succeeds {
-    result.lap_length == segments.sum(segment => segment.meters) * meter
-      and result.length == laps * result.lap_length
-  }
+  spec lap = segments.sum(segment => segment.meters) * meter
+
+  claim succeeds == (lap > 0 and laps >= 1 and laps * lap <= 1 << 61)
+  claim if succeeds { result.lap_length == lap and result.length == laps * lap }
 
   claim if succeeds { lays_out(result.slopes, segments) }
 

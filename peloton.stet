@@ -69,6 +69,7 @@ pub type Race {
 pub fn Race.new(take course: Course, riders: [Rider]) -> Race fails RaceError {
   claim fails == riders.is_empty()
   claim if succeeds { result.limits() == riders.map(rider => rider.brake_limit) }
+  claim if succeeds { result.handicaps() == riders.map(rider => rider.handicap) }
   claim if succeeds {
     result.course == course and result.ticks == 0 and every bike in result.reports() {
       bike.position == 0
@@ -171,7 +172,7 @@ pub fn Race.tick(edit self, efforts: [Watts], edit reports: [Report]) fails Race
 
   // Each rider goes as far as their own watts take them, and finishes in the tick that gets them to
   // the line, at the exact fraction of it.
-  claim @course == old @course
+  claim @course == old @course and @handicaps() == (old self).handicaps()
   claim if succeeds { @ticks == old @ticks + 1 }
   claim if succeeds {
     every number, bike in reports {
@@ -239,7 +240,7 @@ pub fn Race.set_brake_limit(edit self, number: Int, limit: Torque) fails RaceErr
   }
 
   // Nothing else that's reported changes, so a finish stays and the motor doesn't jump.
-  claim @course == old @course and @ticks == old @ticks
+  claim @course == old @course and @ticks == old @ticks and @handicaps() == (old self).handicaps()
   claim every each, was in (old self).reports() {
     @reports()[each]
       == if each == number {
@@ -280,3 +281,5 @@ pub fn Race.is_over(self) -> Bool {
 
 // The brake limit that each rider has chosen, by bike number.
 pub spec fn Race.limits(self) -> [Torque] { @bikes.map(bike => bike.brake.limit) }
+
+pub spec fn Race.handicaps(self) -> [Handicap] { @bikes.map(bike => bike.handicap) }

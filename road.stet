@@ -66,3 +66,15 @@ internal spec fn Motion.advanced(self, work: Work, grade: Grade, shelter: Shelte
 internal spec fn force_at(step: Int, grade: Int, shelter: Int) -> Int {
   785 * (grade + 4) + step * step * (1000 - shelter) / 500_000_000
 }
+
+// A bike that has stopped stays stopped until it's pedaled, whoever passes it.
+pub proof fn stays_stopped(
+  motion: Motion,
+  work: Work,
+  grade: Grade,
+  shelter: Shelter,
+  later: Shelter,
+) {
+  spec stopped = motion.advanced(work, grade, shelter)
+  claim if stopped.step == 0 { stopped.advanced(0, grade, later) == stopped }
+}
