@@ -93,9 +93,8 @@ internal fn Bike.ride(edit self, watts: Watts, shelter: Shelter, course: Course,
     @next_line += course.lap_length
   }
 
-  // The laps are settled here, which keeps this proof apart from the cursor's.
+  // A finish divides by the same step that moves a rider who doesn't reach the line.
   prove step == (old self).stride(watts, shelter)
-  prove has_timed(old @laps, @laps, @position, step, ticks, course)
 
   if step >= course.length - @position {
     @finish = Crossing { ticks, gap: course.length - @position, step }
@@ -295,8 +294,4 @@ internal proof fn standing_is_the_lead(a: Bike, b: Bike) {
 proof fn the_finish_is_a_line(laps: Int, lap_length: Int, length: Int) {
   require lap_length > 0, length > 0, length % lap_length == 0, 0 <= laps * lap_length < length
   claim (laps + 1) * lap_length <= length
-
-  prove laps < length / lap_length
-
-  mul_monotonic(laps + 1, length / lap_length, lap_length)
 }

@@ -50,11 +50,7 @@ pub fn Course.new(segments: [Segment], laps: Int = 1) -> Course fails CourseErro
   if laps < 1 { fail :no_laps }
 
   var slopes = List<Slope>(), lap_length: Distance = 0
-  for index, segment in segments {
-    invariant lap_length == segments[..index].sum(each => each.meters) * meter
-    invariant lays_out(slopes, segments[..index]) and are_in_order(slopes)
-    invariant lap_length == start_of(slopes, index)
-
+  for segment in segments {
     if segment.meters > (max_distance - lap_length) / meter { fail :too_long }
     lap_length += segment.meters * meter
     slopes.push(Slope { end: lap_length, grade: segment.grade })

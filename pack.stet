@@ -127,6 +127,7 @@ fn shelter_behind(ahead: [Size], follower: Bike, bikes: [Bike]) -> Shelter {
 
   var total: Shelter = 0
   for rank, number in reverse ahead {
+    // The total so far is from the nearest riders, with none left out.
     invariant total == total_shelter(ahead[rank..], follower, bikes)
 
     proof shelter_of_nearest(ahead, rank, follower, bikes)

@@ -252,7 +252,6 @@ pub fn Race.set_brake_limit(edit self, number: Int, limit: Torque) fails RaceErr
 
   edit bike = @bikes.get(number) else fail :no_such_bike(number)
   bike.set_brake_limit(limit)
-  prove spots(@bikes) == spots(old @bikes)
 }
 
 // Bike numbers, from the leader back. Level riders are listed as they last stood, so show their

@@ -60,7 +60,6 @@ pub fn motor_keeps_to_the_limit(
   var race = Race.new(course, riders)
   var reports = race.reports()
   for call in calls {
-    invariant race.reports().size == riders.size
     invariant race.limits()[number] == riders[number].brake_limit
     invariant race.reports()[number].brake_applied <= riders[number].brake_limit
 
@@ -217,5 +216,4 @@ proof fn seats_keep_their_pack(race: Race, swapped: Race, seats: [Size]) {
   spec field = spots(race.bikes)
   reordering_keeps_items(field, seats)
   prove spots(swapped.bikes) == seats.map(seat => field[seat])
-  prove is_permutation(spots(swapped.bikes), field)
 }

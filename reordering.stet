@@ -16,26 +16,9 @@ internal proof fn reordering_keeps_items<T: Exact>(items: [T], order: [Size]) {
   spec listed = order.map(number => Int(number))
   spec all = range_list(0, items.size)
   prove every number in listed + all { listed.count_of(number) == all.count_of(number) } by {
-    prove 0 <= number < items.size
     prove order.has(number)
-    prove listed.has(number)
     prove all[number] == number
-    counted_once(listed, number)
-    counted_once(all, number)
   }
 
   permutation_map(listed, all, number => items[number.clamp(0, items.size - 1)])
-}
-
-proof fn counted_once(numbers: [Int], number: Int) {
-  require every j in 0..numbers.size {
-    every i in 0..j { numbers[i] != numbers[j] }
-  }
-
-  claim numbers.count_of(number) == Int(numbers.has(number))
-
-  if numbers.size > 0 {
-    counted_once(numbers[..numbers.size - 1], number)
-    count_of_last(numbers, number)
-  }
 }

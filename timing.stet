@@ -92,7 +92,5 @@ proof fn fractions_keep_their_order(a: Step, b: Step, c: Step, d: Step) {
   spec first = a * parts_per_tick / b
   spec second = c * parts_per_tick / d
   prove first * b * d <= a * d * parts_per_tick
-  prove c * b * parts_per_tick < (second + 1) * b * d by {
-    mul_monotonic(c * parts_per_tick + 1, (second + 1) * d, b)
-  }
+  prove c * b * parts_per_tick < (second + 1) * b * d
 }

@@ -19,12 +19,9 @@ proof fn place_follows_rank(order: [Size], bikes: [Bike], rank: Int) {
   } else {
     spec sorted = order.map(number => bikes[number])
     reordering_keeps_items(bikes, order)
-    prove sorted.count(other => other.standing() > mine)
-      == bikes.count(other => other.standing() > mine)
     prove every i in 0..sorted.size { (sorted[i].standing() > mine) == (i < rank) }
     prove sorted[..rank].count(other => other.standing() > mine) == rank
     prove sorted[rank..].count(other => other.standing() > mine) == 0
-    prove sorted.count(other => other.standing() > mine) == rank
   }
 }
 
@@ -41,12 +38,6 @@ proof fn place_is_by_standing(bikes: [Bike], number: Size) {
   } by {
     standing_is_the_lead(other, me)
   }
-
-  count_same(
-    bikes,
-    other => other.standing() > me.standing(),
-    other => leads(other.position, other.finish, me.position, me.finish),
-  )
 }
 
 // Nobody who is listed at or after a rider shelters them.
@@ -67,7 +58,6 @@ proof fn only_earlier_ranks_shelter(order: [Size], bikes: [Bike], rank: Int) {
     shelter_from(bikes[order[i]].position, bikes[order[i]].finish, me.position) == 0
   }
 
-  prove total_shelter(order[rank..], me, bikes) == 0
   prove total_shelter(order, me, bikes) == total_shelter(order[..rank], me, bikes)
 }
 
@@ -83,16 +73,5 @@ proof fn shelter_of_nearest(ahead: [Size], rank: Int, follower: Bike, bikes: [Bi
   claim total_shelter(ahead, follower, bikes) >= so_far
   claim if other.finish is not none or other.position - follower.position >= shelter_range {
     total_shelter(ahead, follower, bikes) == total_shelter(ahead[rank + 1..], follower, bikes)
-  }
-
-  prove total_shelter(ahead, follower, bikes)
-    == total_shelter(ahead[..rank], follower, bikes) + so_far
-  prove total_shelter(ahead[..rank], follower, bikes) >= 0
-  if other.finish is not none or other.position - follower.position >= shelter_range {
-    prove every i in 0..rank {
-      shelter_from(bikes[ahead[i]].position, bikes[ahead[i]].finish, follower.position) == 0
-    }
-
-    prove total_shelter(ahead[..rank], follower, bikes) == 0
   }
 }
