@@ -19,6 +19,8 @@
 - A virtual bike that has stopped stays where it is until it's pedaled, even on a descent, and never rolls backward.
 - On a steep descent the brake can release fully. It never drives the pedals.
 - A finisher stays on the line, and their brake is commanded to 0. Ticks can go on after the race is over.
+- A finisher's reported grade stays that of the slope where their last tick began.
+- The running order lists level riders as they last stood, which at the start is by bike number. Their places are equal.
 - A rider who gives up never finishes, so the caller decides when to end such a race.
 - Times are rounded up to a microsecond, so two riders can show the same time and have different places.
 - A handicap is fixed for the race.

@@ -60,15 +60,39 @@ Passing a number that's out of its range panics, so convert one from a sensor or
 - **The flywheel.** It's driven by the rider's real watts, against the brake and its own friction, and that gives the cadence.
 
 ## What's proved
+These hold for any course, any number of riders and any efforts. The claims about one call are in peloton.stet, and those about a whole race are in proved.stet.
+
+**Brakes**
 - No brake command in a report is above the limit that its rider last chose.
-- The motor never moves faster than its rate, or tightens past the limit. If a rider lowers the limit below where the motor is, each step backs it off at its full rate until it's there.
-- A tick reports shelter for a rider only if someone who is still racing is ahead of them, by more than nothing and less than 10 m. How much they get, and its effect on their speed and brake, is only tested.
-- After a tick, one rider is placed above another exactly when they're ahead. Finishers go by their recorded tick and its exact fraction, whatever their bike numbers. The fraction's top is the distance that was left to the line. That its bottom is the distance ridden in that tick is only tested, as is the numbering of places.
-- A handicap scales a tick's work with no rounding.
-- A tick never allocates or frees memory, and always ends. No index is out of range, and no speed, energy or position overflows. The counts of ticks and laps are checked as it runs, and a race would panic after 22,000 years.
+- Up to that limit, each tick commands just what the model above asks for at the rider's grade, speed, shelter and cadence, and 0 after the finish. Other things being equal, a steeper road never asks for less, and more shelter never asks for more. The cadence that goes into this is only tested.
+- In each tick the motor moves toward the last command by 0.1 N m, or stops on it. So it's never above the limit of a rider who hasn't changed theirs. If a rider lowers the limit below where the motor is, it backs off at that rate, which can take up to 10 seconds.
+
+**Shelter**
+- A rider's shelter is exactly the model's total, from the riders who are still racing and are ahead by more than nothing and less than 10 m. Nobody else adds to it. Any such rider from 1 m to 6 m ahead gives at least 15%.
+
+**Riding and finishing**
+- In each tick, a rider who is racing moves by one step of the road model, given their own watts and handicap, and the grade and shelter that were last reported. That grade is the course's own at their position. A pedaled bike always moves, none rolls backward, and one that has stopped stays until it's pedaled. That the step is the right length for a real bike is only tested.
+- A rider finishes in the tick whose step reaches the line. Their finish records that tick, and the distance that was left divided by that whole step. It never changes afterward.
+- A place is one more than the number of riders ahead. Finishers are ahead of the rest, and go by their tick and its exact fraction. `order()` lists every bike once, by place.
+- A handicap is fixed for the race, and scales a tick's work with no rounding.
+
+**Times**
+- A lap is counted and timed in the tick that crosses its line, at the exact fraction, rounded up to a microsecond. `best` is the shortest so far. The rounding never gives an earlier finisher a later time.
+- If you save `last` whenever `completed` goes up, a finisher has one time for each lap, and they add up to the finishing time.
+
+**Fairness**
+- Swapping riders between bikes changes nothing in any rider's reports, at any point of a race. It can change how `order()` lists riders who share a place.
+- Brake limits, and changes to them, alter nothing in anyone's reports but `brake_command`, `brake_applied` and `rpm`, given the same watts.
+
+**Running**
+- A tick never allocates or frees memory, and always ends. No index is out of range, and no speed, energy, position or count of laps overflows.
+- A call is refused only for the reasons in the table above, and then changes nothing that's reported.
+
+## What's checked as it runs
+- The count of ticks. A race would panic after 22,000 years.
+- The ranges of the numbers that you pass in, unless your own program proves them.
 
 ## What's only tested
-- Each tick of random classes agrees with a plain version (tests/plain.tests) on brakes, cadence, positions, shelter, places and lap times. Lap times add up to the finishing time.
-- Swapping riders between bikes changes nobody's race, and brake limits change nothing but the pedals.
-- Steady speeds and cadences match the textbook formulas. The constants are typical values, and weren't measured on a real bike.
+- The physics: how far a step of the road model goes, and how the flywheel answers the pedals and the brake, which gives `rpm`. Steady speeds and cadences match the textbook formulas. The constants are typical values, and weren't measured on a real bike.
+- Each tick agrees with a plain version (tests/plain.tests) on brakes, cadence, positions, shelter, places and lap times. That's tried on random 10-second classes, on random races over long slopes, and on a 7.5 km race of twelve, with a settled bunch and a brake at its full load.
 - test/hour.stet runs and times an hour's class on a dozen bikes.
