@@ -76,6 +76,10 @@ internal fn Bike.ride(edit self, watts: Watts, shelter: Shelter, course: Course,
 
   claim has_ridden((old self).spot(), @spot(), (old self).stride(watts, shelter), ticks, course)
   claim if @finish is none { @motion.step == @position - old @position }
+  claim if @finish is none {
+    @motion == (old @motion).advanced(work(watts, @handicap), old @cursor.grade, shelter)
+  }
+
   claim has_timed(old @laps, @laps, old @position, (old self).stride(watts, shelter), ticks, course)
   claim @handicap == old @handicap and @brake == old @brake and @flywheel == old @flywheel
 

@@ -74,7 +74,9 @@ pub fn Race.new(take course: Course, riders: [Rider]) -> Race fails RaceError {
     result.course == course and result.ticks == 0 and every bike in result.reports() {
       bike.position == 0
         and bike.finish is none
-        and bike.laps == Laps.none_yet()
+        and bike.laps.last is none
+        and bike.laps.best is none
+        and bike.laps.total == 0s
         and bike.brake_applied == 0
     }
   }

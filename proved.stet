@@ -107,6 +107,7 @@ spec fn without_pedals(report: Report) -> Report {
 fn tick_alike(edit race: Race, edit other: Race, efforts: [Watts]) {
   proved require race_alike(race, other)
   claim race_alike(race, other)
+  claim if efforts.size == race.bikes.size { race.ticks == old race.ticks + 1 }
 
   proof alike_races_have_one_pack(race, other)
   prove every number, bike in race.bikes {
@@ -183,7 +184,7 @@ pub fn bike_numbers_do_not_change_the_race(
 
 fn tick_reseated(edit race: Race, edit swapped: Race, seats: [Size], efforts: [Watts]) {
   proved require is_reseated(race, swapped, seats) and efforts.size == seats.size
-  claim succeeds and is_reseated(race, swapped, seats)
+  claim succeeds and is_reseated(race, swapped, seats) and race.ticks == old race.ticks + 1
 
   proof seats_keep_their_pack(race, swapped, seats)
   var reports = race.reports()
