@@ -178,3 +178,18 @@ test "a rider who is lapping another neither gives nor gets shelter" {
     expect reports.all(bike => bike.shelter == 0)
   }
 }
+
+test "a larger handicap isn't slower over rolling hills" {
+  rollers = [Segment { meters: 50, grade: -80 }, Segment { meters: 50, grade: 80 }]
+  var weaker = Race.new(Course.new(rollers, laps: 5), [Rider { ..strong, handicap: 1033 }])
+  var stronger = Race.new(Course.new(rollers, laps: 5), [Rider { ..strong, handicap: 1034 }])
+  expect stronger.run_to_end([200])[0].laps.total < weaker.run_to_end([200])[0].laps.total
+}
+
+test "a bike that's left to coast round a closed circuit comes to a stop" {
+  ridges = [Segment { meters: 1, grade: -800 }, Segment { meters: 1, grade: 800 }]
+  var race = Race.new(Course.new(ridges, laps: 100_000), [strong])
+  _ = race.run_for(10s, [300])
+  coasted = race.run_for(10m, [0])[0]
+  expect coasted.speed == 0 and coasted.finish is none
+}
