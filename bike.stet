@@ -4,7 +4,7 @@ import ./brake { Brake, road_feel, torque_for }
 import ./course { Course, Cursor, Distance, Grade }
 import ./effort { Handicap, Watts, no_handicap, tick_length, work }
 import ./flywheel { Flywheel, Torque }
-import ./road { Motion, Shelter, force_at, resistance }
+import ./road { Motion, Shelter, cost_of_road, force_at, resistance }
 import ./timing { Crossing, Laps, Ticks, has_added_a_lap, is_earlier, moment }
 
 // There's no default limit, since only the rider can say what's safe for them.
@@ -33,7 +33,7 @@ internal type Bike {
   internal readonly brake: Brake,
   flywheel: Flywheel,
   internal readonly handicap: Handicap,
-  motion: Motion,
+  internal readonly motion: Motion,
   internal readonly position: Distance = 0,
   cursor: Cursor,
   next_line: Int,
@@ -80,6 +80,7 @@ internal fn Bike.ride(edit self, watts: Watts, shelter: Shelter, course: Course,
     @motion == (old @motion).advanced(work(watts, @handicap), old @cursor.grade, shelter)
   }
 
+  claim @has_paid_for_the_road(old self, watts, shelter, course)
   claim has_timed(old @laps, @laps, old @position, (old self).stride(watts, shelter), ticks, course)
   claim @handicap == old @handicap and @brake == old @brake and @flywheel == old @flywheel
 
@@ -264,6 +265,26 @@ internal spec fn Bike.stride(self, watts: Watts, shelter: Shelter) -> Int {
   claim result >= min(watts, 1)
 
   @motion.advanced(work(watts, @handicap), @cursor.grade, shelter).step
+}
+
+// A bike that's still racing has the energy that it had, plus its rider's work, less what the
+// course and the air took between its two positions. None comes from nowhere, and none is lost.
+internal spec fn Bike.has_paid_for_the_road(
+  self,
+  before: Bike,
+  watts: Watts,
+  shelter: Shelter,
+  course: Course,
+) -> Bool {
+  pedaled = work(watts, before.handicap)
+  distance = @position - before.position
+  height = course.height_at(@position) - course.height_at(before.position)
+  @finish is not none
+    or @motion.energy
+      == before.motion.energy
+        + pedaled
+        - cost_of_road(height, distance)
+        - before.motion.cost_of_air(pedaled, shelter, distance)
 }
 
 // What riding `stride` does, in the tick that follows `ticks` whole ones. A finish is the part of

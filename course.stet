@@ -88,6 +88,11 @@ pub spec fn Course.grade_at(self, position: Int) -> Int {
   @slopes.first_where(slope => position % @lap_length < slope.end)?.grade else 0
 }
 
+// Nanometers above the start, from the grade of every micrometer up to this position.
+pub spec fn Course.height_at(self, position: Int) -> Int {
+  if position <= 0 { 0 } else { @height_at(position - 1) + @grade_at(position - 1) }
+}
+
 internal spec fn Course.is_under(self, cursor: Cursor, position: Int) -> Bool {
   opaque
 

@@ -192,6 +192,13 @@ pub fn Race.tick(edit self, efforts: [Watts], edit reports: [Report]) fails Race
     }
   }
 
+  // Each rider pays for just the height and the distance that they rode, wherever a slope changes.
+  claim if succeeds {
+    every number, was in old @bikes {
+      @bikes[number].has_paid_for_the_road(was, efforts[number], before[number].shelter, @course)
+    }
+  }
+
   // A bike is stepped by its own watts and its shelter, and by nothing else.
   claim if succeeds {
     every number, was in old @bikes {

@@ -4,6 +4,7 @@
 import ./bike { pedals_do_not_move_the_bike, spots }
 import ./peloton { Course, Race, Report, Rider, Torque, Watts }
 import ./reordering { lists_everyone, reordering_keeps_items }
+import ./road { cost_of_road }
 
 // Everything that a caller can do to a race.
 pub type Call = tick(List<Watts>) | set_brake_limit(Int, Torque)
@@ -72,6 +73,44 @@ pub fn motor_keeps_to_the_limit(
   }
 
   race.reports()[number].brake_applied <= riders[number].brake_limit
+}
+
+// Nobody rides for free. However the slopes are laid out, a rider who is still racing has pedaled
+// at least the work that it takes to lift them to where they are, and to roll their tires that far.
+pub fn the_road_is_never_free(
+  take course: Course,
+  riders: [Rider],
+  calls: [Call],
+  number: Size,
+) -> ProofOnly<Bool> {
+  require number < riders.size
+  claim succeeds and result
+
+  var race = Race.new(course, riders)
+  var reports = race.reports()
+  spec var pedaled = 0  // In nanojoules.
+  for call in calls {
+    invariant race.bikes.size == riders.size and race.handicaps()[number] == riders[number].handicap
+    invariant race.bikes[number].finish is not none
+      or race.bikes[number].motion.energy + cost_so_far(race, number) <= pedaled
+
+    match call {
+      :set_brake_limit(bike, limit) => race.set_brake_limit(bike, limit) catch _ {}
+      :tick(efforts) => {
+        race.tick(efforts, edit reports) catch _ { continue }
+        spec pedaled += efforts[number] * riders[number].handicap * 10_000
+      }
+    }
+  }
+
+  proof_only(race.reports()[number].finish is not none or cost_so_far(race, number) <= pedaled)
+}
+
+spec fn cost_so_far(race: Race, number: Size) -> Int {
+  require number < race.bikes.size
+
+  position = race.reports()[number].position
+  cost_of_road(race.course.height_at(position), position)
 }
 
 // Runs a race twice, with the same handicaps and watts. The second begins with any other limits,

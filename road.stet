@@ -30,7 +30,7 @@ const max_energy = energy_per_step_squared * 990_000 * 990_000
 
 type Energy = Int where 0 <= it <= max_energy
 
-pub type Motion { energy: Energy = 0, pub readonly step: Step = 0 }
+pub type Motion { internal readonly energy: Energy = 0, pub readonly step: Step = 0 }
 
 internal fn Motion.at_rest() -> Motion { Motion {} }
 
@@ -65,6 +65,17 @@ internal spec fn Motion.advanced(self, work: Work, grade: Grade, shelter: Shelte
 // 785 N of weight on the slope and the tires, and 0.2 N of drag at 1 m/s, less the shelter.
 internal spec fn force_at(step: Int, grade: Int, shelter: Int) -> Int {
   785 * (grade + 4) + step * step * (1000 - shelter) / 500_000_000
+}
+
+// What it takes to lift 785 N by `height`, and to roll its tires over `distance`.
+pub spec fn cost_of_road(height: Int, distance: Int) -> Int { 785 * (height + 4 * distance) }
+
+// What the air takes over `distance`, at the speed that this work brings the bike to.
+internal spec fn Motion.cost_of_air(self, work: Work, shelter: Shelter, distance: Int) -> Int {
+  claim if distance >= 0 { result >= 0 }
+
+  speed = ((@energy + work) / 400).isqrt()
+  speed * speed * (1000 - shelter) / 500_000_000 * distance
 }
 
 // A bike that has stopped stays stopped until it's pedaled, whoever passes it.
