@@ -54,7 +54,7 @@ A `Report` has `brake_command`, `brake_applied` (where the motor has got to), `r
 Passing a number that's out of its range panics, so convert one from a sensor or a form with `Watts.of(reading)` and the like, which return none for it.
 
 ## The model
-- **The road.** Everyone races as 80 kg against the slope, the tires and the air. They're driven by their watts times their handicap.
+- **The road.** Everyone races as 80 kg against the slope, the tires and the air. They're driven by their watts times their handicap. A tick that runs onto a new slope pays for each part at its own grade.
 - **Shelter.** A rider who is 2 m ahead takes away 30% of the drag. That fades to nothing at 10 m, and as the two draw level. Several riders' shelter adds up, to at most 40%.
 - **The brake.** It's asked for 8 N m plus the road's force on a 0.4 m lever, divided by the handicap. That eases off below 40 rpm, and is cut at the rider's limit. The motor follows at 10 N m a second.
 - **The flywheel.** It's driven by the rider's real watts, against the brake and its own friction, and that gives the cadence.
@@ -71,7 +71,8 @@ These hold for any course, any number of riders and any efforts. The claims abou
 - A rider's shelter is exactly the model's total, from the riders who are still racing and are ahead by more than nothing and less than 10 m. Nobody else adds to it. Any such rider from 1 m to 6 m ahead gives at least 15%.
 
 **Riding and finishing**
-- In each tick, a rider who is racing moves by one step of the road model, given their own watts and handicap, and the grade and shelter that were last reported. That grade is the course's own at their position. A pedaled bike always moves, none rolls backward, and one that has stopped stays until it's pedaled. That the step is the right length for a real bike is only tested.
+- In each tick, a rider who is racing moves by one step of the road model, given their own watts and handicap, the road just ahead, and the shelter that was last reported. The grade that's reported is the course's own at their position. A pedaled bike always moves, none rolls backward, and one that has stopped stays until it's pedaled. That the step is the right length for a real bike is only tested.
+- Until the tick in which they finish, a rider pays exactly for the height that they gain, their tires and the air, and gets back the height that they lose. So nobody gets higher or farther than their pedaling has paid for.
 - A rider finishes in the tick whose step reaches the line. Their finish records that tick, and the distance that was left divided by that whole step. It never changes afterward.
 - A place is one more than the number of riders ahead. Finishers are ahead of the rest, and go by their tick and its exact fraction. `order()` lists every bike once, by place.
 - A handicap is fixed for the race, and scales a tick's work with no rounding.
@@ -93,6 +94,6 @@ These hold for any course, any number of riders and any efforts. The claims abou
 - The ranges of the numbers that you pass in, unless your own program proves them.
 
 ## What's only tested
-- The physics: how far a step of the road model goes, and how the flywheel answers the pedals and the brake, which gives `rpm`. Steady speeds and cadences match the textbook formulas. The constants are typical values, and weren't measured on a real bike.
+- The physics: how far a step of the road model goes, and how the flywheel answers the pedals and the brake, which gives `rpm`. Steady speeds and cadences match the textbook formulas, and one more watt is faster for a lone rider over random hills. The constants are typical values, and weren't measured on a real bike.
 - Each tick agrees with a plain version (tests/plain.tests) on brakes, cadence, positions, shelter, places and lap times. That's tried on random 10-second classes, on random races over long slopes, and on a 7.5 km race of twelve, with a settled bunch and a brake at its full load.
 - test/hour.stet runs and times an hour's class on a dozen bikes.

@@ -1,7 +1,7 @@
 // One rider: their stationary bike, and their virtual one on the course.
 
 import ./brake { Brake, road_feel, torque_for }
-import ./course { Course, Cursor, Distance, Grade }
+import ./course { Course, Cursor, Distance, Grade, road_ahead_rises_with_the_course }
 import ./effort { Handicap, Watts, no_handicap, tick_length, work }
 import ./flywheel { Flywheel, Torque }
 import ./road { Motion, Shelter, cost_of_road, force_at, resistance }
@@ -74,19 +74,24 @@ internal fn Bike.ride(edit self, watts: Watts, shelter: Shelter, course: Course,
     old @position <= @position < course.length
   }
 
-  claim has_ridden((old self).spot(), @spot(), (old self).stride(watts, shelter), ticks, course)
+  spec stride = (old self).stride(watts, shelter, course)
+  claim has_ridden((old self).spot(), @spot(), stride, ticks, course)
   claim if @finish is none { @motion.step == @position - old @position }
   claim if @finish is none {
-    @motion == (old @motion).advanced(work(watts, @handicap), old @cursor.grade, shelter)
+    @motion == (old @motion).advanced(
+      work(watts, @handicap),
+      course.ahead(old @cursor, old @position),
+      shelter,
+    )
   }
 
   claim @has_paid_for_the_road(old self, watts, shelter, course)
-  claim has_timed(old @laps, @laps, old @position, (old self).stride(watts, shelter), ticks, course)
+  claim has_timed(old @laps, @laps, old @position, stride, ticks, course)
   claim @handicap == old @handicap and @brake == old @brake and @flywheel == old @flywheel
 
   if @finish is not none { return }
 
-  @motion.advance(work(watts, @handicap), @cursor.grade, shelter)
+  @motion.advance(work(watts, @handicap), course.ahead(@cursor, @position), shelter)
   step = @motion.step
 
   // A lap is at least a meter and a step at most one, so a tick can't end two laps.
@@ -99,13 +104,14 @@ internal fn Bike.ride(edit self, watts: Watts, shelter: Shelter, course: Course,
   }
 
   // A finish divides by the same step that moves a rider who doesn't reach the line.
-  prove step == (old self).stride(watts, shelter)
+  prove step == stride
 
   if step >= course.length - @position {
     @finish = Crossing { ticks, gap: course.length - @position, step }
     @position = course.length
     @motion = Motion.at_rest()
   } else {
+    proof road_ahead_rises_with_the_course(course, @cursor, @position, step)
     @position += step
     course.follow(edit @cursor, @position)
   }
@@ -260,11 +266,13 @@ internal spec fn Bike.road_torque(self, shelter: Shelter) -> Int {
   torque_for(force_at(@motion.step, @cursor.grade, shelter), @handicap, @flywheel.turn)
 }
 
-// How far these watts take the rider in the next tick. It doesn't depend on where the finish is.
-internal spec fn Bike.stride(self, watts: Watts, shelter: Shelter) -> Int {
-  claim result >= min(watts, 1)
+// How far these watts take the rider in the next tick, even if that's past the finish.
+internal spec fn Bike.stride(self, watts: Watts, shelter: Shelter, course: Course) -> Int {
+  require @is_on(course)
+  claim if @finish is none { result >= min(watts, 1) }
 
-  @motion.advanced(work(watts, @handicap), @cursor.grade, shelter).step
+  if @finish is not none { return 0 }
+  @motion.advanced(work(watts, @handicap), course.ahead(@cursor, @position), shelter).step
 }
 
 // A bike that's still racing has the energy that it had, plus its rider's work, less what the

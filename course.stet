@@ -78,9 +78,36 @@ internal fn Course.follow(self, edit cursor: Cursor, position: Distance) {
 
   if position < cursor.end { return }
 
-  index = if cursor.index + 1 < @slopes.size { cursor.index + 1 } else { 0 }
+  index = @after(cursor)
   lap_start = position - position % @lap_length
   cursor = Cursor { index, end: lap_start + @slopes[index].end, grade: @slopes[index].grade }
+}
+
+// All of the road that a step can reach: the slope that a rider is on, and the one after it.
+pub data RoadAhead { grade: Grade, to_next: Int, next_grade: Grade } where to_next >= 1
+
+// The nanometers that it rises in this distance.
+internal spec fn RoadAhead.rise(self, distance: Int) -> Int {
+  @grade * min(distance, @to_next) + @next_grade * max(distance - @to_next, 0)
+}
+
+internal fn Course.ahead(self, cursor: Cursor, position: Distance) -> RoadAhead {
+  proved require @is_under(cursor, position) and position < @length
+  claim result.grade == @grade_at(position)
+  claim every at in position..min(position + meter, @length) {
+    @grade_at(at) == if at - position < result.to_next { result.grade } else { result.next_grade }
+  }
+
+  // The last slope runs on past the finish, so that nothing beyond the line can affect a time.
+  claim if position + result.to_next >= @length { result.next_grade == result.grade }
+
+  next_grade = if cursor.end == @length { cursor.grade } else { @slopes[@after(cursor)].grade }
+  RoadAhead { grade: cursor.grade, to_next: cursor.end - position, next_grade }
+}
+
+// The index of the slope that follows the cursor's, which may be in the next lap.
+fn Course.after(self, cursor: Cursor) -> Size {
+  if cursor.index + 1 < @slopes.size { cursor.index + 1 } else { 0 }
 }
 
 // The grade of the first slope that ends beyond this point of the lap.
@@ -96,7 +123,9 @@ pub spec fn Course.height_at(self, position: Int) -> Int {
 internal spec fn Course.is_under(self, cursor: Cursor, position: Int) -> Bool {
   opaque
 
-  claim if result { cursor.grade == @grade_at(position) }
+  claim if result {
+    cursor.grade == @grade_at(position) and position < cursor.end
+  }
 
   into_lap = position % @lap_length
   cursor.index < @slopes.size
@@ -120,3 +149,20 @@ spec fn are_in_order(slopes: [Slope]) -> Bool {
 }
 
 spec fn start_of(slopes: [Slope], index: Int) -> Int { slopes.get(index - 1)?.end else 0 }
+
+// Two slopes are all that there is to the height, for as far as a step can go.
+internal proof fn road_ahead_rises_with_the_course(
+  course: Course,
+  cursor: Cursor,
+  position: Distance,
+  distance: Size,
+) {
+  require course.is_under(cursor, position), distance <= meter, position + distance < course.length
+  claim course.ahead(cursor, position).rise(distance)
+    == course.height_at(position + distance) - course.height_at(position)
+  decreases distance
+
+  if distance > 0 {
+    road_ahead_rises_with_the_course(course, cursor, position, distance - 1)
+  }
+}

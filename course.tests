@@ -28,3 +28,16 @@ test "a slope begins exactly where the last one ends, lap after lap" {
 
   expect grades == [50, 50, 50, -20, 50, 50, 50, -20]
 }
+
+test "the road ahead runs on into the next lap, but doesn't change at the finish" {
+  course = Course.new(hill, laps: 2)
+  var cursor = course.start(), roads = List<(Int, Int, Int)>()
+  for position in 0..course.length by meter {
+    course.follow(edit cursor, position)
+    road = course.ahead(cursor, position)
+    roads.push((road.grade, road.to_next / meter, road.next_grade))
+  }
+
+  expect roads[..4] == [(50, 3, -20), (50, 2, -20), (50, 1, -20), (-20, 1, 50)]
+  expect roads[4..] == [(50, 3, -20), (50, 2, -20), (50, 1, -20), (-20, 1, -20)]
+}

@@ -178,7 +178,7 @@ pub fn Race.tick(edit self, efforts: [Watts], edit reports: [Report]) fails Race
   claim if succeeds { @ticks == old @ticks + 1 }
   claim if succeeds {
     every number, bike in reports {
-      stride = (old @bikes)[number].stride(efforts[number], before[number].shelter)
+      stride = (old @bikes)[number].stride(efforts[number], before[number].shelter, @course)
       has_ridden(before[number].spot(), bike.spot(), stride, old @ticks, @course)
         and has_timed(
           before[number].laps,

@@ -1,7 +1,7 @@
 // The virtual bike. It's stepped by its energy, and not by a force, because the force of a given
 // power has no limit at a standstill.
 
-import ./course { Grade, meter }
+import ./course { Grade, RoadAhead, meter }
 import ./effort { Work }
 
 // Micrometers in one tick. No slope or sprint gets a bike past a meter, which is 360 km/h.
@@ -42,23 +42,41 @@ internal fn resistance(step: Step, grade: Grade, shelter: Shelter) -> Force {
 }
 
 // Rides for one tick, and leaves how far that went in `step`.
-internal fn Motion.advance(edit self, work: Work, grade: Grade, shelter: Shelter) {
+internal fn Motion.advance(edit self, work: Work, road: RoadAhead, shelter: Shelter) {
   // One watt at the smallest handicap moves a bike, on any slope.
   claim if work >= 2_500_000 { @step > 0 }
 
+  // It pays for just the road and the air that it went through.
+  claim @energy
+    == old @energy
+      + work
+      - cost_of_road(road.rise(@step), @step)
+      - (old self).cost_of_air(work, shelter, @step)
+
   energy = @energy + work
   free_step = (energy / energy_per_step_squared).isqrt()
-  force = resistance(free_step, grade, shelter)
 
-  // A bike that stalls goes only as far as its energy pays for, and doesn't roll back.
-  @step = if force * free_step > energy { energy / force } else { free_step }
-  @energy = energy - force * @step
+  // A step that runs onto the next slope pays for each of its two parts at that part's own grade.
+  force = resistance(free_step, road.grade, shelter)
+  first = affordable(min(free_step, road.to_next), force, energy)
+  left = energy - force * first
+
+  next_force = resistance(free_step, road.next_grade, shelter)
+  second = if first == road.to_next { affordable(free_step - first, next_force, left) } else { 0 }
+
+  @step = first + second
+  @energy = left - next_force * second
+}
+
+// A bike that stalls goes only as far as its energy pays for, and doesn't roll back.
+fn affordable(distance: Step, force: Force, energy: Size) -> Step {
+  if force * distance > energy { energy / force } else { distance }
 }
 
 // What `advance` leaves, for claims, which can't edit.
-internal spec fn Motion.advanced(self, work: Work, grade: Grade, shelter: Shelter) -> Motion {
+internal spec fn Motion.advanced(self, work: Work, road: RoadAhead, shelter: Shelter) -> Motion {
   var motion = self
-  motion.advance(work, grade, shelter)
+  motion.advance(work, road, shelter)
   motion
 }
 
@@ -82,10 +100,10 @@ internal spec fn Motion.cost_of_air(self, work: Work, shelter: Shelter, distance
 pub proof fn stays_stopped(
   motion: Motion,
   work: Work,
-  grade: Grade,
+  road: RoadAhead,
   shelter: Shelter,
   later: Shelter,
 ) {
-  spec stopped = motion.advanced(work, grade, shelter)
-  claim if stopped.step == 0 { stopped.advanced(0, grade, later) == stopped }
+  spec stopped = motion.advanced(work, road, shelter)
+  claim if stopped.step == 0 { stopped.advanced(0, road, later) == stopped }
 }

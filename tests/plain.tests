@@ -54,7 +54,7 @@ pub fn expect_same(reports: [Report], plain: PlainRace) {
     expect (F64(report.rpm) - F64(bike.turn) * 0.00095493).abs() < 0.501
     expect report.shelter == plain.shelter(bike) and report.place == plain.place(bike)
     expect (report.finish is not none) == plain.has_finished(bike)
-    if report.finish is none { expect report.grade == plain.grade(bike) }
+    if report.finish is none { expect report.grade == plain.grade(bike.position) }
 
     times = bike.lap_times()
     expect report.laps.completed == times.size and report.laps.total.micros() == times.sum()
@@ -78,14 +78,15 @@ pub fn PlainRace.shelter(self, bike: PlainBike) -> Int {
   )
 }
 
-pub fn PlainRace.grade(self, bike: PlainBike) -> Int {
-  var left = bike.position % @lap_length()
+// The last slope goes on beyond the finish.
+pub fn PlainRace.grade(self, position: Int) -> Int {
+  var left = min(position, @laps * @lap_length() - 1) % @lap_length()
   for segment in @segments {
     left -= segment.meters * 1_000_000
-    if left < 0 and not @has_finished(bike) { return segment.grade }
+    if left < 0 { return segment.grade }
   }
 
-  0
+  panic("a lap is as long as its segments")
 }
 
 // In microseconds.
@@ -102,16 +103,25 @@ fn PlainRace.beats(self, one: PlainBike, other: PlainBike) -> Bool {
   mine.top * theirs.bottom < theirs.top * mine.bottom
 }
 
-fn PlainRace.force(self, bike: PlainBike, step: Int, shelter: Int) -> Int {
-  785 * (@grade(bike) + 4) + step * step * (1000 - shelter) / 500_000_000
+fn PlainRace.force(self, position: Int, step: Int, shelter: Int) -> Int {
+  785 * (@grade(position) + 4) + step * step * (1000 - shelter) / 500_000_000
 }
 
 fn PlainRace.ride(self, edit bike: PlainBike, watts: Int, shelter: Int) {
   bike.road_energy += watts * bike.handicap * 10_000
-  bike.step = (bike.road_energy / 400).isqrt()
-  force = @force(bike, bike.step, shelter)
-  if force > 0 { bike.step = min(bike.step, bike.road_energy / force) }
-  bike.road_energy -= force * bike.step
+  speed = (bike.road_energy / 400).isqrt()
+
+  // A slope can change only at a whole meter, so the step is ridden from one of those to the next.
+  bike.step = 0
+  while bike.step < speed {
+    at = bike.position + bike.step
+    force = @force(at, speed, shelter)
+    wanted = min(speed - bike.step, 1_000_000 - at % 1_000_000)
+    ridden = if force > 0 { min(wanted, bike.road_energy / force) } else { wanted }
+    bike.step += ridden
+    bike.road_energy -= force * ridden
+    if ridden < wanted { break }
+  }
 
   for lap in 1..=@laps {
     gap = lap * @lap_length() - bike.position
@@ -126,7 +136,7 @@ fn PlainRace.ride(self, edit bike: PlainBike, watts: Int, shelter: Int) {
 
 fn PlainRace.command(self, bike: PlainBike) -> Int {
   if @has_finished(bike) { return 0 }
-  torque = (8000 + @force(bike, bike.step, @shelter(bike)) * 2 / 5) * 1000 / bike.handicap
+  torque = (8000 + @force(bike.position, bike.step, @shelter(bike)) * 2 / 5) * 1000 / bike.handicap
   eased = if bike.turn < 42_000 { torque * bike.turn / 42_000 } else { torque }
   eased.clamp(0, bike.limit)
 }
