@@ -47,11 +47,12 @@ A `Report` has `brake_command`, `brake_applied` (where the motor has got to), `r
 | `Torque`, for brakes and limits | Millinewton-meters at the crank. 200 W against 18,000 is 90 rpm | 0 to 100,000 |
 | `Handicap` | Thousandths. At 1250, 200 W races as 250 W | 250 to 4000 |
 | `Grade` | Millimeters climbed in a meter of road. 60 is 6% | -1000 to 1000 |
+| A `Segment`'s `meters` | Whole meters | 1 or more |
 | `Shelter` | Thousandths of the air drag that's taken away | 0 to 400 |
 | `position` | Micrometers from the start. Divide by `peloton.meter` | |
 | `speed` | Millimeters a second | |
 
-Passing a number that's out of its range panics, so convert one from a sensor or a form with `Watts.of(reading)` and the like, which return none for it.
+Passing a number that's out of its range panics, so convert one from a sensor or a form with `Watts.of(reading)` and the like, which return none for it. Leave out any segment that rounds to 0 m.
 
 ## The model
 - **The road.** Everyone races as 80 kg against the slope, the tires and the air. They're driven by their watts times their handicap. A tick that runs onto a new slope pays for each part at its own grade.
@@ -63,7 +64,7 @@ Passing a number that's out of its range panics, so convert one from a sensor or
 These hold for any course, any number of riders and any efforts. The claims about one call are in peloton.stet, and those about a whole race are in proved.stet.
 
 **Brakes**
-- No brake command in a report is above the limit that its rider last chose.
+- No tick, and no call of `reports()`, gives a brake command above the limit that its rider last chose. `set_brake_limit` doesn't change a list that you already hold, so tick before you send its commands again.
 - Up to that limit, each tick commands just what the model above asks for at the rider's grade, speed, shelter and cadence, and 0 after the finish. Other things being equal, a steeper road never asks for less, and more shelter never asks for more. The cadence that goes into this is only tested.
 - In each tick the motor moves toward the last command by 0.1 N m, or stops on it. So it's never above the limit of a rider who hasn't changed theirs. If a rider lowers the limit below where the motor is, it backs off at that rate, which can take up to 10 seconds.
 
