@@ -1,14 +1,7 @@
 # Notes
 
 ## Open questions about the spec
-- **Does a gentle brake limit change the race?** The spec doesn't say. If the flywheel's speed moved the virtual bike, the lowest limit would win every climb. So the virtual bike is moved by the rider's watts, and the limit changes only how the pedals feel.
-- **Who is "ahead" on a circuit?** It's taken as ahead in the race. Shelter carries on across the lap line, but a rider and one whom they've lapped don't shelter each other, even where they share a stretch of road.
-- **What if two finishes have exactly the same fraction?** Any tie-break would favor some bike, so they share the place.
-- **Is a dozen a limit?** It's taken as the usual size. A race takes any number of riders from one up, but a tick's work can grow with the square of their number. It takes about 2 ms for 1,000 level riders, and more than its 10 ms for 4,000.
-- **Should a lowered limit release the brake faster?** The command drops at once, but the motor follows at its usual rate. From 100 N m to a limit of 5 N m, the rider feels more than they chose for 9.5 seconds.
-- **Should a brake ever release fully under a rider who is pedaling hard?** It does after the finish, and at the top of a steep descent. A rider who holds 250 W into a drop of 8% reaches 175 rpm. The alternative is a least load, within their limit.
-- **Should a rider who has stopped give shelter?** They count as still racing, so someone who rides up to them gets up to 30% for about a second.
-- **Should riders who are nearly abreast give shelter?** Each gives a little, and it adds up. The last of twelve who are all within 0.6 m gets the full 40%.
+- **Should a raised limit bring the least load at once?** It's taken that it does, since the least load has to hold whenever a rider is above 100 rpm. What the road asks still waits for the next tick.
 
 ## Rules that must always hold
 1. My brake is never commanded above the limit that I chose, even if I lower it mid-race.
@@ -19,13 +12,24 @@
 6. My lap times add up to my finishing time.
 7. A tick never allocates, so it can't stall the brakes.
 8. I pay for just the height that I climb, and get back just what I descend, wherever the ticks fall.
+9. Whenever I pedal faster than 100 rpm, before or after my finish, my brake is commanded at least my least load, or my limit if that's lower.
+10. The least load changes nobody's position, shelter, place or times.
 
 ## Other rules
+- The least load is 1 N m for each rpm over 100, by the unrounded cadence at the end of the tick. It's rounded up to 0.001 N m, and a handicap doesn't scale it.
+- The command is the larger of what the road asks and the least load, cut at the rider's limit. Under steady watts on a steady road it settles, and doesn't hunt.
+- On a steep descent the brake can release fully, but only at 100 rpm or below. It never drives the pedals.
+- A lowered limit cuts the command at once, and the motor follows at its one speed.
+- Watts move the virtual bike, and the brake doesn't.
 - A virtual bike that has stopped stays where it is until it's pedaled, even on a descent, and never rolls backward.
-- On a steep descent the brake can release fully. It never drives the pedals.
-- A finisher stays on the line, and their brake is commanded to 0. Ticks can go on after the race is over.
+- "Ahead" means ahead in the race. Shelter carries on across the lap line, but a lapped rider and the one who laps them don't shelter each other.
+- A rider who has stopped is still racing, and gives shelter.
+- Shelter from riders who are nearly abreast adds up.
+- A finisher stays on the line. The road asks nothing of their brake, so it's commanded just the least load. Ticks can go on after the race is over, and the least load holds in those too.
 - A finisher's reported grade stays that of the slope where their last tick began.
+- Finishes with exactly the same fraction share a place.
 - The running order lists level riders as they last stood, which at the start is by bike number. Their places are equal.
 - A rider who gives up never finishes, so the caller decides when to end such a race.
 - Times are rounded up to a microsecond, so two riders can show the same time and have different places.
 - A handicap is fixed for the race.
+- A dozen riders is the usual size, and no limit.
