@@ -1,6 +1,6 @@
 // One rider: their stationary bike, and their virtual one on the course.
 
-import ./brake { Brake, road_feel, torque_for }
+import ./brake { Brake, least_load, least_load_at, road_feel, torque_for }
 import ./course { Course, Cursor, Distance, Grade, road_ahead_rises_with_the_course }
 import ./effort { Handicap, Watts, no_handicap, tick_length, work }
 import ./flywheel { Flywheel, Torque }
@@ -117,12 +117,14 @@ internal fn Bike.ride(edit self, watts: Watts, shelter: Shelter, course: Course,
   }
 }
 
-// Commands the brake for the road where the rider now is, or releases it after the finish.
+// Commands the brake for the road where the rider now is, which asks nothing after the finish, or
+// for the least load if that's more.
 internal fn Bike.feel_road(edit self, shelter: Shelter) {
-  claim @brake.command == min(@road_torque(shelter), @brake.limit)
+  claim @brake.command == min(max(@road_torque(shelter), @least_torque()), @brake.limit)
 
   force = resistance(@motion.step, @cursor.grade, shelter)
-  @brake.request(if @finish is none { road_feel(force, @handicap, @flywheel.turn) } else { 0 })
+  road = if @finish is none { road_feel(force, @handicap, @flywheel.turn) } else { 0 }
+  @brake.request(max(road, least_load(@flywheel.turn)))
 }
 
 internal fn Bike.set_brake_limit(edit self, limit: Torque) { @brake.set_limit(limit) }
@@ -265,6 +267,9 @@ internal spec fn Bike.road_torque(self, shelter: Shelter) -> Int {
   if @finish is not none { return 0 }
   torque_for(force_at(@motion.step, @cursor.grade, shelter), @handicap, @flywheel.turn)
 }
+
+// What the cadence asks of the brake, before the rider's limit.
+internal spec fn Bike.least_torque(self) -> Int { least_load_at(@flywheel.turn) }
 
 // How far these watts take the rider in the next tick, even if that's past the finish.
 internal spec fn Bike.stride(self, watts: Watts, shelter: Shelter, course: Course) -> Int {

@@ -1,9 +1,9 @@
-// The brake on a flywheel: what the road asks of it, the rider's limit, and the slow motor that
-// sets it.
+// The brake on a flywheel: what the road asks of it, its least load, the rider's limit, and the
+// slow motor that sets it.
 
 import ./course { Grade }
 import ./effort { Handicap, no_handicap }
-import ./flywheel { Torque, Turn }
+import ./flywheel { Torque, Turn, milli_rpm }
 import ./road { Force, Shelter, Step, resistance }
 
 // The motor moves the brake by 10 N m in a second.
@@ -16,6 +16,9 @@ const lever_millimeters = 400
 
 // Below about 40 rpm the brake eases off, so that a tired rider can keep the pedals turning.
 const stall_turn = 42_000
+
+// Above 100 rpm the brake holds the pedals back, so that they can't run away from the rider's feet.
+const runaway_milli_rpm = 100_000
 
 pub type Brake {
   // The most that the rider has chosen to push against.
@@ -37,6 +40,14 @@ internal fn road_feel(force: Force, handicap: Handicap, turn: Turn) -> Size {
   // A brake can't drive the pedals, however steep the descent.
   torque = max(base_torque + force * lever_millimeters / 1000, 0)
   torque * no_handicap / handicap * min(turn, stall_turn) / stall_turn
+}
+
+// 1 N m for each rpm over 100, which is a unit of Torque for each thousandth. It protects real
+// legs, so a handicap doesn't scale it.
+internal fn least_load(turn: Turn) -> Size {
+  claim result == least_load_at(turn)
+
+  max(milli_rpm(turn) - runaway_milli_rpm, 0)
 }
 
 internal fn Brake.request(edit self, torque: Size) {
@@ -71,6 +82,12 @@ internal fn Brake.run_motor(edit self) {
 internal spec fn torque_for(force: Int, handicap: Handicap, turn: Turn) -> Int {
   full = max(8000 + force * 2 / 5, 0) * 1000 / handicap
   if turn >= 42_000 { full } else { full * turn / 42_000 }
+}
+
+// 1 N m for each rpm over 100, rounded up. A minute is 6000 ticks, and a revolution 6.283185 rad.
+internal spec fn least_load_at(turn: Int) -> Int {
+  over = turn * 6000 - 100 * 6_283_185
+  if over > 0 { (over * 1000).ceil_div(6_283_185) } else { 0 }
 }
 
 // The motor goes straight toward its command at 10 N m a second, and stops there.

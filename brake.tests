@@ -9,6 +9,16 @@ test road_feel {
   -50_000, no_handicap, stall_turn    => 0
 }
 
+// 100 rpm is a turn of 104,719.75, 115.5 rpm is 120,951.3, and 120 rpm is 125,663.7.
+test least_load {
+  0       => 0
+  104_719 => 0
+  104_720 => 1
+  120_951 => 15_500
+  125_663 => 20_000
+  500_000 => 377_465
+}
+
 test "the motor takes two seconds to reach 20 N m, and stops there" {
   var brake = Brake.released(max_torque)
   brake.request(20_000)

@@ -33,6 +33,11 @@ pub fn Flywheel.rpm(self) -> Int {
   (@turn * (1m / tick_length) + turn_per_revolution / 2) / turn_per_revolution
 }
 
+// The cadence in thousandths of an rpm, rounded up.
+internal fn milli_rpm(turn: Turn) -> Size {
+  (turn * (1m / tick_length) * 1000).ceil_div(turn_per_revolution)
+}
+
 // Spins for one tick. A real wheel gets the rider's real watts, whatever their handicap.
 internal fn Flywheel.spin(edit self, watts: Watts, brake: Torque) {
   energy = @energy + work(watts, no_handicap)

@@ -144,11 +144,12 @@ pub fn Race.tick(edit self, efforts: [Watts], edit reports: [Report]) fails Race
     every number, bike in reports { bike.brake_command <= @limits()[number] }
   }
 
-  // Up to that limit it's commanded just what the road asks, and its motor follows the last
-  // command.
+  // Up to that limit it's commanded the larger of what the road asks and the least load, and its
+  // motor follows the last command.
   claim if succeeds {
     every number, bike in reports {
-      bike.brake_command == min(@bikes[number].road_torque(bike.shelter), @limits()[number])
+      asked = max(@bikes[number].road_torque(bike.shelter), @bikes[number].least_torque())
+      bike.brake_command == min(asked, @limits()[number])
         and bike.brake_applied
           == motor_after(before[number].brake_applied, before[number].brake_command)
     }
@@ -280,7 +281,8 @@ pub fn Race.elapsed(self) -> Duration {
   tick_length * @ticks
 }
 
-// Whether everyone has finished. Ticks can go on after that, while the flywheels spin down.
+// Whether everyone has finished. Go on ticking after that while anyone is still pedaling, so that
+// their brake follows their cadence.
 pub fn Race.is_over(self) -> Bool {
   claim result == every bike in @reports() { bike.finish is not none }
 

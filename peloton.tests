@@ -81,12 +81,20 @@ test "each lap is reported as it ends, and the laps add up to the finishing time
   expect race.elapsed() - tick_length < finish_time <= race.elapsed()
 }
 
-test "a finisher stays on the line, and their brake is released" {
+test "a finisher stays on the line, and their brake has just the least load" {
   var race = Race.new(straight(50, 30), [strong])
   finished = race.run_to_end([300])[0]
   later = race.run_for(5s, [300])[0]
   expect later.position == 50 * meter and later.speed == 0
   expect later.finish == finished.finish and later.laps == finished.laps
+  expect finished.rpm == 110 and finished.brake_command == 9928
+}
+
+test "a finisher's brake is released at 100 rpm or below" {
+  var race = Race.new(straight(50, 30), [strong])
+  finished = race.run_to_end([200])[0]
+  later = race.run_for(5s, [30])[0]
+  expect 0 < finished.rpm < 100 and 0 < later.rpm < 100
   expect finished.brake_command == 0 and later.brake_applied == 0
 }
 

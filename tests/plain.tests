@@ -135,10 +135,21 @@ fn PlainRace.ride(self, edit bike: PlainBike, watts: Int, shelter: Int) {
 }
 
 fn PlainRace.command(self, bike: PlainBike) -> Int {
+  min(max(@road_torque(bike), bike.least_load()), bike.limit)
+}
+
+fn PlainRace.road_torque(self, bike: PlainBike) -> Int {
   if @has_finished(bike) { return 0 }
   torque = (8000 + @force(bike.position, bike.step, @shelter(bike)) * 2 / 5) * 1000 / bike.handicap
   eased = if bike.turn < 42_000 { torque * bike.turn / 42_000 } else { torque }
-  eased.clamp(0, bike.limit)
+  max(eased, 0)
+}
+
+// 1 N m for each rpm over 100, rounded up.
+fn PlainBike.least_load(self) -> Int {
+  rpm = Fraction { top: @turn * 100 * 60, bottom: 6_283_185 }
+  if rpm.top <= 100 * rpm.bottom { return 0 }
+  (1000 * (rpm.top - 100 * rpm.bottom)).ceil_div(rpm.bottom)
 }
 
 fn PlainBike.pedal(edit self, watts: Int) {

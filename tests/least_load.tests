@@ -1,0 +1,70 @@
+// The least load, which keeps the pedals from running away above 100 rpm.
+
+import peloton { Course, Race, Report, Rider, Segment, Watts, tick_length }
+
+const strong = Rider { brake_limit: 100_000 }
+const sprint = [Segment { meters: 300, grade: 0 }]
+const drop = Segment { meters: 2000, grade: -80 }
+
+fn alone_on(segments: [Segment], rider: Rider = strong) -> Race {
+  Race.new(Course.new(segments, laps: 1), [rider])
+}
+
+// A lone rider's report at each tick.
+fn ride(edit race: Race, watts: Watts, time: Duration) -> List<Report> {
+  var reports = race.reports(), history = List<Report>()
+  for _ in 0..time / tick_length {
+    race.tick([watts], edit reports)
+    history.push(reports[0])
+  }
+
+  history
+}
+
+fn is_about(torque: Int, expected: Int) -> Bool { (torque - expected).abs() <= 50 }
+
+test "a sprinter who holds 700 W over the line keeps their brake" {
+  var race = alone_on(sprint)
+  finished = ride(edit race, 700, 60s).filter(bike => bike.finish is not none)
+  expect race.is_over() and finished[0].laps.total == 26_327_633us
+  expect finished.all(bike => bike.rpm == 141 and is_about(bike.brake_command, 40_560))
+}
+
+test "a low limit cuts the least load, and lets the pedals spin" {
+  (limit, rpm) = each((9000, 238), (0, 271))
+  var race = alone_on(sprint, Rider { brake_limit: limit })
+  history = ride(edit race, 700, 60s)
+  last = try history.last()
+  expect history.all(bike => bike.brake_command <= limit)
+  expect last.laps.total == 26_327_633us and last.brake_command == limit and last.rpm == rpm
+}
+
+test "a finisher's brake is released within a second of when they stop pedaling" {
+  var race = alone_on(sprint)
+  _ = ride(edit race, 700, 40s)
+  expect (try ride(edit race, 0, 1s).last()).brake_command == 0
+  expect ride(edit race, 0, 60s).all(bike => bike.brake_command == 0)
+}
+
+test "250 W over a crest into a drop stays within 116 rpm, and goes just as far" {
+  var race = alone_on([Segment { meters: 200, grade: 60 }, drop])
+  history = ride(edit race, 250, 120s)
+  last = try history.last()
+  expect history.all(bike => bike.rpm <= 116)
+  expect is_about(last.brake_command, 15_720) and last.position == 1_443_626_894
+}
+
+test "a handicap doesn't scale the least load" {
+  var race = alone_on([drop], Rider { ..strong, handicap: each(1000, 4000) })
+  _ = ride(edit race, 250, 30s)
+  settled = ride(edit race, 250, 30s)
+  expect settled.all(bike => bike.rpm == 116 and is_about(bike.brake_command, 15_720))
+}
+
+test "a climb below 100 rpm is braked by the road alone" {
+  var race = alone_on([Segment { meters: 2000, grade: 60 }])
+  history = ride(edit race, 150, 90s)
+  last = try history.last()
+  expect history.all(bike => bike.rpm < 100)
+  expect last.rpm == 48 and last.brake_command == 28_764
+}
