@@ -68,3 +68,38 @@ test "a climb below 100 rpm is braked by the road alone" {
   expect history.all(bike => bike.rpm < 100)
   expect last.rpm == 48 and last.brake_command == 28_764
 }
+
+// How far apart the largest and the smallest commands are.
+fn swing(history: [Report]) -> Int {
+  commands = history.map(bike => bike.brake_command)
+  (commands.max() else panic("no ticks")) - (commands.min() else panic("no ticks"))
+}
+
+// The flywheel turns by whole microradians, so a settled command can still flicker by 0.001 N m.
+test "the brake settles under steady watts, from below and from above" {
+  set_time_limit(120s)
+
+  // The first road is over at once, which leaves the least load alone.
+  road = each(
+    Segment { meters: 1, grade: 0 },
+    Segment { meters: 50_000, grade: -80 },
+    Segment { meters: 50_000, grade: 0 },
+    Segment { meters: 50_000, grade: 30 },
+  )
+
+  watts = each(40, 220, 250, 700, 1500, 2400, 3000)
+  var race = alone_on([road], Rider { ..strong, handicap: each(1000, 4000) })
+  _ = ride(edit race, each(0, 3000), 15s)
+  _ = ride(edit race, watts, 4m)
+  expect swing(ride(edit race, watts, 20s)) <= 1
+}
+
+test "a sudden sprint overshoots for a few seconds, and doesn't start the brake hunting" {
+  var race = alone_on([Segment { meters: 1, grade: 0 }])
+  _ = ride(edit race, 100, 30s)
+  expect ride(edit race, 1000, 15s).map(bike => bike.rpm).max() == 199
+
+  // By hand, 1000 W is 153.8 rpm against 53.8 N m and the wheel's own losses.
+  expect ride(edit race, 1000, 5s).all(bike => bike.rpm == 154)
+  expect swing(ride(edit race, 1000, 60s)) <= 1
+}
