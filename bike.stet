@@ -127,7 +127,11 @@ internal fn Bike.feel_road(edit self, shelter: Shelter) {
   @brake.request(max(road, least_load(@flywheel.turn)))
 }
 
-internal fn Bike.set_brake_limit(edit self, limit: Torque) { @brake.set_limit(limit) }
+// The old limit may have been cutting the least load, which can't wait for the next tick.
+internal fn Bike.set_brake_limit(edit self, limit: Torque) {
+  @brake.set_limit(limit)
+  @brake.request(max(@brake.command, least_load(@flywheel.turn)))
+}
 
 internal fn Bike.is_ahead_of(self, other: Bike) -> Bool {
   claim result == (@standing() > other.standing())

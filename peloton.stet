@@ -237,7 +237,7 @@ pub fn Race.tick(edit self, efforts: [Watts], edit reports: [Report]) fails Race
   @ticks = Ticks.of(@ticks + 1) else panic("a race can't last 22,000 years")
 }
 
-// Changes a rider's limit. The very next command keeps to it.
+// Changes a rider's limit. The very next command keeps to it, and to their least load.
 pub fn Race.set_brake_limit(edit self, number: Int, limit: Torque) fails RaceError {
   claim succeeds == (0 <= number < @bikes.size)
   claim @limits().size == (old self).limits().size
@@ -254,7 +254,8 @@ pub fn Race.set_brake_limit(edit self, number: Int, limit: Torque) fails RaceErr
   claim every each, was in (old self).reports() {
     @reports()[each]
       == if each == number {
-        Report { ..was, brake_command: min(was.brake_command, limit) }
+        asked = max(was.brake_command, @bikes[each].least_torque())
+        Report { ..was, brake_command: min(asked, limit) }
       } else {
         was
       }

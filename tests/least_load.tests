@@ -103,3 +103,24 @@ test "a sudden sprint overshoots for a few seconds, and doesn't start the brake 
   expect ride(edit race, 1000, 5s).all(bike => bike.rpm == 154)
   expect swing(ride(edit race, 1000, 60s)) <= 1
 }
+
+test "a raised limit brings the least load at once, up to that limit" {
+  var race = alone_on(sprint, Rider { brake_limit: 9000 })
+  _ = ride(edit race, 700, 60s)
+  limit = each(5000, 9000, 60_000, 100_000)
+  race.set_brake_limit(0, limit)
+  bike = race.reports()[0]
+  expect bike.rpm == 238 and bike.brake_command == limit and bike.brake_applied == 9000
+}
+
+test "a raised limit brings no more than the least load, until the next tick" {
+  var race = alone_on([Segment { meters: 2000, grade: 60 }], Rider { brake_limit: 9000 })
+
+  // By hand, against 9 N m, 100 W is 81.6 rpm and 175 W is 118.4 rpm.
+  (watts, rpm, command) = each((100, 82, 9000), (175, 118, 18_400))
+  _ = ride(edit race, watts, 60s)
+  race.set_brake_limit(0, 100_000)
+  bike = race.reports()[0]
+  expect bike.rpm == rpm and is_about(bike.brake_command, command)
+  expect ride(edit race, watts, tick_length)[0].brake_command > 28_000
+}

@@ -43,7 +43,7 @@ pub fn PlainRace.tick(edit self, efforts: [Int]) {
 pub fn PlainRace.set_brake_limit(edit self, number: Int, limit: Int) {
   edit bike = @bikes[number]
   bike.limit = limit
-  bike.command = min(bike.command, limit)
+  bike.command = min(max(bike.command, bike.least_load()), limit)
 }
 
 pub fn expect_same(reports: [Report], plain: PlainRace) {
