@@ -65,6 +65,15 @@ pub type Race {
   claim every bike in @bikes { bike.is_on(@course) and bike.is_timed_within(@ticks) }
   claim @pack.describes(spots(@bikes))
 
+  // Whatever was called last, a brake is commanded at least its least load, or its limit if that's
+  // lower. A finisher's is commanded no more than that.
+  claim every bike in @bikes {
+    bike.brake.command >= min(bike.least_torque(), bike.brake.limit)
+  }
+  claim every bike in @bikes {
+    bike.finish is none or bike.brake.command <= bike.least_torque()
+  }
+
 // Lines everyone up level on the start line, at rest and with their brakes released.
 pub fn Race.new(take course: Course, riders: [Rider]) -> Race fails RaceError {
   claim fails == riders.is_empty()
@@ -95,6 +104,17 @@ pub fn Race.new(take course: Course, riders: [Rider]) -> Race fails RaceError {
 pub fn Race.reports(self) -> List<Report> {
   claim result.size == @bikes.size
   claim every number, bike in result { bike.brake_command <= @limits()[number] }
+
+  // Fast pedals are always held back, as far as the limit allows. These go by the cadence that's
+  // shown, which is within half an rpm of the real one. And a finisher is never braked by more than
+  // that cadence calls for.
+  claim every number, bike in result {
+    bike.brake_command >= min(1000 * (bike.rpm - 100) - 500, @limits()[number])
+  }
+
+  claim every bike in result {
+    bike.finish is none or bike.brake_command <= max(1000 * (bike.rpm - 100) + 500, 0)
+  }
 
   // A place is one more than the number of riders who are ahead.
   claim every bike in result {

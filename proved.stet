@@ -114,7 +114,8 @@ spec fn cost_so_far(race: Race, number: Size) -> Int {
 }
 
 // Runs a race twice, with the same handicaps and watts. The second begins with any other limits,
-// and ignores every change of limit. Only the brakes and the cadences can differ.
+// and ignores every change of limit. Only the brakes and the cadences can differ. With limits of
+// 0 the second has no least load at all, so that doesn't change the race either.
 pub fn limits_do_not_change_the_race(
   course: Course,
   riders: [Rider],
