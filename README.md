@@ -1,13 +1,13 @@
 # peloton
-Joins a room of simulated exercise bikes into one race. You supply a course and each rider's watts. Every 10 ms tick steps their flywheels, their slow brake motors and their virtual positions, and returns brake commands, positions, places and lap times. Hills tighten the brake, and sitting behind other riders eases it.
+Joins a room of simulated exercise bikes into one race. You supply a course and each rider's watts. Every 10 ms tick steps their flywheels, their slow brake motors and their virtual positions, and returns brake commands, positions, places and lap times. Hills tighten the brake, and sitting behind other riders eases it. Above 100 rpm a least load holds the pedals back.
 
-It reads no clock or device, and keeps all of its state in integers, so the same efforts always give the same race. A tick for a dozen bikes takes about a microsecond.
+It reads no clock or device, and keeps all of its state in integers, so the same efforts always give the same race. A tick for a dozen bikes takes about a microsecond. A dozen is the usual size, and no limit, but a tick's work can grow with the square of the number of riders. So thousands of riders can overrun a tick: 4,000 who are level take more than its 10 ms.
 
 ## Using it
 Add this folder to a Stet program with `stet add DIR gym/peloton`.
 
 ```stet
-import gym/peloton { Course, Race, Rider, Segment }
+import gym/peloton { Course, Race, Rider, Segment, Watts }
 
 fn main() {
   lap = [Segment { meters: 400, grade: 0 }, Segment { meters: 100, grade: 60 }]
@@ -15,8 +15,11 @@ fn main() {
   var race = Race.new(Course.new(lap, laps: 2), riders)
 
   var reports = race.reports()  // Made once, and filled in by each tick.
-  while not race.is_over() {
-    race.tick([250, 165], edit reports)
+
+  // Tick until the pedals have stopped too, since a brake only follows its rider in a tick.
+  while not race.is_over() or reports.any(bike => bike.rpm > 0) {
+    efforts: [Watts; 2] = if race.is_over() { [0, 0] } else { [250, 165] }
+    race.tick(efforts, edit reports)
     // Send reports[n].brake_command to bike n here.
   }
 
@@ -35,7 +38,7 @@ demo/main.stet races a class of twelve. Build it with `stet build demo/main.stet
 | `Race.new(course, riders)` | Lines up one rider or more. A bike's number is its rider's index. |
 | `race.reports()` | Makes a list with a `Report` for each bike. |
 | `race.tick(efforts, edit reports)` | Runs one tick, and fills in the reports. It fails, and changes nothing, unless both lists have one item for each bike. |
-| `race.set_brake_limit(number, limit)` | Changes a rider's limit mid-race. It fails if there's no such bike. |
+| `race.set_brake_limit(number, limit)` | Changes a rider's limit mid-race. A lower one cuts the command at once, and a higher one lets the least load through at once. It fails if there's no such bike. |
 | `race.order()` | Lists the bike numbers, from the leader back. |
 | `race.elapsed()`, `race.is_over()` | Say how long the race has run, and whether everyone has finished. |
 
@@ -57,15 +60,21 @@ Passing a number that's out of its range panics, so convert one from a sensor or
 ## The model
 - **The road.** Everyone races as 80 kg against the slope, the tires and the air. They're driven by their watts times their handicap. A tick that runs onto a new slope pays for each part at its own grade.
 - **Shelter.** A rider who is 2 m ahead takes away 30% of the drag. That fades to nothing at 10 m, and as the two draw level. Several riders' shelter adds up, to at most 40%.
-- **The brake.** It's asked for 8 N m plus the road's force on a 0.4 m lever, divided by the handicap. That eases off below 40 rpm, and is cut at the rider's limit. The motor follows at 10 N m a second.
+- **The brake.** The road asks for 8 N m plus its force on a 0.4 m lever, divided by the handicap. That eases off below 40 rpm, and is nothing after the finish. The command is the larger of that and the least load, cut at the rider's limit. The motor follows at 10 N m a second.
+- **The least load.** It's 1 N m for each rpm over 100, by the unrounded cadence, so 115.5 rpm asks for 15.5 N m. A handicap doesn't scale it. It holds on any grade, after the finish and after the race is over, for as long as you tick.
 - **The flywheel.** It's driven by the rider's real watts, against the brake and its own friction, and that gives the cadence.
+
+The least load doesn't cap the cadence:
+- **A sudden sprint can overshoot for a few seconds,** since the motor is slow. A finisher who jumps from 100 W to 1000 W reaches 199 rpm, and then settles at 154.
+- **A low limit still lets the pedals spin.** With a limit of 9 N m, 700 W is 238 rpm.
 
 ## What's proved
 These hold for any course, any number of riders and any efforts. The claims about one call are in peloton.stet, and those about a whole race are in proved.stet.
 
 **Brakes**
 - No tick, and no call of `reports()`, gives a brake command above the limit that its rider last chose. `set_brake_limit` doesn't change a list that you already hold, so tick before you send its commands again.
-- Up to that limit, each tick commands just what the model above asks for at the rider's grade, speed, shelter and cadence, and 0 after the finish. Other things being equal, a steeper road never asks for less, and more shelter never asks for more. The cadence that goes into this is only tested.
+- Above 100 rpm, before or after the finish, every tick and every call of `reports()` gives a command of at least the least load, or the limit if that's lower. That holds just after a change of limit too.
+- Up to the limit, each tick commands just the larger of the least load and what the road asks for at the rider's grade, speed, shelter and cadence. A finisher gets just the least load. Other things being equal, a steeper road never asks for less, and more shelter never asks for more. The cadence that goes into all this is only tested.
 - In each tick the motor moves toward the last command by 0.1 N m, or stops on it. So it's never above the limit of a rider who hasn't changed theirs. If a rider lowers the limit below where the motor is, it backs off at that rate, which can take up to 10 seconds.
 
 **Shelter**
@@ -84,7 +93,7 @@ These hold for any course, any number of riders and any efforts. The claims abou
 
 **Fairness**
 - Swapping riders between bikes changes nothing in any rider's reports, at any point of a race. It can change how `order()` lists riders who share a place.
-- Brake limits, and changes to them, alter nothing in anyone's reports but `brake_command`, `brake_applied` and `rpm`, given the same watts.
+- Brake limits, and changes to them, alter nothing in anyone's reports but `brake_command`, `brake_applied` and `rpm`, given the same watts. That includes limits of 0, which leave no least load, so the least load changes nobody's position, shelter, place or times.
 
 **Running**
 - A tick never allocates or frees memory, and always ends. No index is out of range, and no speed, energy, position or count of laps overflows.
@@ -96,5 +105,6 @@ These hold for any course, any number of riders and any efforts. The claims abou
 
 ## What's only tested
 - The physics: how far a step of the road model goes, and how the flywheel answers the pedals and the brake, which gives `rpm`. Steady speeds and cadences match the textbook formulas, and one more watt is faster for a lone rider over random hills. The constants are typical values, and weren't measured on a real bike.
+- Under steady watts on a steady road the brake settles, and doesn't hunt. Rounding can still make the command flicker by a few thousandths of a newton-meter.
 - Each tick agrees with a plain version (tests/plain.tests) on brakes, cadence, positions, shelter, places and lap times. That's tried on random 10-second classes, on random races over long slopes, and on a 7.5 km race of twelve, with a settled bunch and a brake at its full load.
 - test/hour.stet runs and times an hour's class on a dozen bikes.
