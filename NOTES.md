@@ -1,7 +1,7 @@
 # Notes
 
 ## Open questions about the spec
-- **Should a raised limit bring the least load at once?** It's taken that it does, since the least load has to hold whenever a rider is above 100 rpm. What the road asks still waits for the next tick.
+None.
 
 ## Rules that must always hold
 1. My brake is never commanded above the limit that I chose, even if I lower it mid-race.
@@ -14,12 +14,24 @@
 8. I pay for just the height that I climb, and get back just what I descend, wherever the ticks fall.
 9. Whenever I pedal faster than 100 rpm, before or after my finish, my brake is commanded at least my least load, or my limit if that's lower.
 10. The least load changes nobody's position, shelter, place or times.
+11. My gear changes only when I change it, or when I've chosen a cadence and the automatic shifts toward it, by three gears at most in half a second.
+12. No gear, and no shift, changes anybody's position, shelter, place or times, given the same watts.
+13. In every gear, my brake keeps to my limit and my least load.
 
 ## Other rules
-- The least load is 1 N m for each rpm over 100, by the unrounded cadence at the end of the tick. It's rounded up to 0.001 N m, and a handicap doesn't scale it.
-- The command is the larger of what the road asks and the least load, cut at the rider's limit. Under steady watts on a steady road it settles, and doesn't hunt.
+- The least load is 1 N m for each rpm over 100, by the unrounded cadence at the end of the tick. It's rounded up to 0.001 N m, and neither a handicap nor a gear scales it.
+- There are 21 gears, from 25% to 250%, and the default is gear 13, which is 100%. A gear scales what the road asks, after the handicap and the easing below 40 rpm, rounded down to 0.001 N m.
+- The command is the larger of that and the least load, cut at the rider's limit. Under steady watts on a steady road it settles, and doesn't hunt.
 - On a steep descent the brake can release fully, but only at 100 rpm or below. It never drives the pedals.
 - A lowered limit cuts the command at once, and the motor follows at its one speed.
+- A raised limit brings the least load at once. What the road asks waits for the next tick.
+- A rider can choose a gear, shift by one, or choose a cadence from 60 to 95 rpm, at any time, even after the finish. A cadence turns the automatic on, from the present gear. The others turn it off, even if the gear stays where it is, as it does at either end.
+- A choice of gear or cadence shows at once in a fresh report, and changes the command only at the next tick.
+- The automatic looks in every 50th tick of the race, whenever it was turned on. It goes by the rpm that the tick reports, and that tick's command is in the new gear.
+- It shifts toward the chosen cadence by one gear for each whole 7 rpm of difference, three at most, and stops at gear 1 or 21.
+- It doesn't shift easier if the rpm is higher than 50 ticks earlier, or harder if it's lower. That earlier rpm counts even if the automatic was off then, and is 0 at the start.
+- It doesn't shift harder while the standing command is at the rider's limit, or is more than 1 N m above the motor.
+- It doesn't shift for a rider who gave 0 W in that tick, or who has finished, even in that very tick.
 - Watts move the virtual bike, and the brake doesn't.
 - A virtual bike that has stopped stays where it is until it's pedaled, even on a descent, and never rolls backward.
 - "Ahead" means ahead in the race. Shelter carries on across the lap line, but a lapped rider and the one who laps them don't shelter each other.
