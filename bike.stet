@@ -4,11 +4,12 @@ import ./brake { Brake, least_load, least_load_at, road_feel, torque_for }
 import ./course { Course, Cursor, Distance, Grade, road_ahead_rises_with_the_course }
 import ./effort { Handicap, Watts, no_handicap, tick_length, work }
 import ./flywheel { Flywheel, Torque }
+import ./gears { Gear, Gearbox, default_gear, geared, in_gear }
 import ./road { Motion, Shelter, cost_of_road, force_at, resistance }
 import ./timing { Crossing, Laps, Ticks, has_added_a_lap, is_earlier, moment }
 
 // There's no default limit, since only the rider can say what's safe for them.
-pub data Rider { brake_limit: Torque, handicap: Handicap = no_handicap }
+pub data Rider { brake_limit: Torque, handicap: Handicap = no_handicap, gear: Gear = default_gear }
 
 // One bike, as it is at the end of a tick.
 pub data Report {
@@ -17,6 +18,7 @@ pub data Report {
   // Where the slow motor has got to, which is what the rider feels.
   brake_applied: Torque,
   rpm: Int,
+  gear: Gear,
   // From the start, over all laps. It stops at the finish line.
   position: Distance,
   // In millimeters a second, and 0 after the finish.
@@ -32,6 +34,7 @@ pub data Report {
 internal type Bike {
   internal readonly brake: Brake,
   flywheel: Flywheel,
+  internal readonly gearbox: Gearbox,
   internal readonly handicap: Handicap,
   internal readonly motion: Motion,
   internal readonly position: Distance = 0,
@@ -45,6 +48,7 @@ internal fn Bike.at_start(rider: Rider, course: Course) -> Bike {
   Bike {
     brake: Brake.released(rider.brake_limit),
     flywheel: Flywheel.at_rest(),
+    gearbox: Gearbox.new(rider.gear),
     handicap: rider.handicap,
     laps: Laps.none_yet(),
     motion: Motion.at_rest(),
@@ -60,7 +64,7 @@ internal fn Bike.pedal(edit self, watts: Watts) {
 }
 
 // Steps the virtual bike through the tick that follows `ticks` whole ones. It doesn't read the
-// brake or the flywheel, or else a low limit would be a way to cheat.
+// brake, the flywheel or the gear, or else a low limit or an easy gear would be a way to cheat.
 internal fn Bike.ride(edit self, watts: Watts, shelter: Shelter, course: Course, ticks: Ticks) {
   proved require @is_on(course) and @is_timed_within(ticks)
   claim @is_on(course) and @is_timed_within(ticks + 1)
@@ -88,6 +92,7 @@ internal fn Bike.ride(edit self, watts: Watts, shelter: Shelter, course: Course,
   claim @has_paid_for_the_road(old self, watts, shelter, course)
   claim has_timed(old @laps, @laps, old @position, stride, ticks, course)
   claim @handicap == old @handicap and @brake == old @brake and @flywheel == old @flywheel
+  claim @gearbox == old @gearbox
 
   if @finish is not none { return }
 
@@ -117,14 +122,14 @@ internal fn Bike.ride(edit self, watts: Watts, shelter: Shelter, course: Course,
   }
 }
 
-// Commands the brake for the road where the rider now is, which asks nothing after the finish, or
-// for the least load if that's more.
+// Commands the brake for the road where the rider now is, in their gear, or for the least load if
+// that's more. The road asks nothing after the finish.
 internal fn Bike.feel_road(edit self, shelter: Shelter) {
   claim @brake.command == min(max(@road_torque(shelter), @least_torque()), @brake.limit)
 
   force = resistance(@motion.step, @cursor.grade, shelter)
   road = if @finish is none { road_feel(force, @handicap, @flywheel.turn) } else { 0 }
-  @brake.request(max(road, least_load(@flywheel.turn)))
+  @brake.request(max(in_gear(road, @gearbox.gear), least_load(@flywheel.turn)))
 }
 
 // The old limit may have been cutting the least load, which can't wait for the next tick.
@@ -150,6 +155,7 @@ internal fn Bike.report(self, place: Int, shelter: Shelter) -> Report {
     brake_command: @brake.command,
     brake_applied: @brake.applied,
     rpm: @flywheel.rpm(),
+    gear: @gearbox.gear,
     position: @position,
     speed: @motion.step * (1s / tick_length) / 1000,
     grade: @cursor.grade,
@@ -249,9 +255,9 @@ internal spec fn Bike.limited(self, limit: Torque) -> Bike {
   bike
 }
 
-// The same rider in the same state on the road, whatever their brake and flywheel are doing.
+// The same rider in the same state on the road, whatever their brake, flywheel and gears are doing.
 internal spec fn Bike.races_like(self, other: Bike) -> Bool {
-  self == Bike { ..other, brake: @brake, flywheel: @flywheel }
+  self == Bike { ..other, brake: @brake, flywheel: @flywheel, gearbox: @gearbox }
 }
 
 internal proof fn pedals_do_not_move_the_bike(
@@ -266,10 +272,11 @@ internal proof fn pedals_do_not_move_the_bike(
   claim a.moved(watts, shelter, course, ticks).races_like(b.moved(watts, shelter, course, ticks))
 }
 
-// What the road asks of the brake, before the rider's limit.
+// What the road asks of the brake in the rider's gear, before their limit.
 internal spec fn Bike.road_torque(self, shelter: Shelter) -> Int {
   if @finish is not none { return 0 }
-  torque_for(force_at(@motion.step, @cursor.grade, shelter), @handicap, @flywheel.turn)
+  force = force_at(@motion.step, @cursor.grade, shelter)
+  geared(torque_for(force, @handicap, @flywheel.turn), @gearbox.gear)
 }
 
 // What the cadence asks of the brake, before the rider's limit.

@@ -9,8 +9,8 @@ import ./road { Force, Shelter, Step, resistance }
 // The motor moves the brake by 10 N m in a second.
 const motor_step = 100
 
-// A stationary bike has no gears. So the road's force acts on a short lever, over a steady load,
-// which keeps the cadence rideable from a descent to a steep climb.
+// The road's force acts on a short lever, over a steady load, which keeps the pedals turning from a
+// descent to a steep climb, even for a rider who never shifts.
 const base_torque = 8000
 const lever_millimeters = 400
 
@@ -19,6 +19,9 @@ const stall_turn = 42_000
 
 // Above 100 rpm the brake holds the pedals back, so that they can't run away from the rider's feet.
 const runaway_milli_rpm = 100_000
+
+// What the road asks for, which can be far more than a brake holds.
+internal type RoadTorque = Int where 0 <= it <= 5_000_000
 
 pub type Brake {
   // The most that the rider has chosen to push against.
@@ -34,7 +37,7 @@ internal fn Brake.released(limit: Torque) -> Brake { Brake { limit } }
 
 // The torque that lets a rider feel the road. A handicap lightens it by as much as it adds to the
 // rider's watts, so that riders who keep pace with each other pedal at about the same cadence.
-internal fn road_feel(force: Force, handicap: Handicap, turn: Turn) -> Size {
+internal fn road_feel(force: Force, handicap: Handicap, turn: Turn) -> RoadTorque {
   claim result == torque_for(force, handicap, turn)
 
   // A brake can't drive the pedals, however steep the descent.
@@ -43,7 +46,7 @@ internal fn road_feel(force: Force, handicap: Handicap, turn: Turn) -> Size {
 }
 
 // 1 N m for each rpm over 100, which is a unit of Torque for each thousandth. It protects real
-// legs, so a handicap doesn't scale it.
+// legs, so neither a handicap nor a gear scales it.
 internal fn least_load(turn: Turn) -> Size {
   claim result == least_load_at(turn)
 

@@ -14,6 +14,7 @@ import ./brake { motor_after }
 import ./course as course_module
 import ./effort
 import ./flywheel
+import ./gears
 import ./pack { Pack, shelter_from }
 import ./road
 import ./timing
@@ -24,6 +25,7 @@ pub type Course = course_module.Course
 pub type CourseError = course_module.CourseError
 pub type Crossing = timing.Crossing
 pub type Distance = course_module.Distance
+pub type Gear = gears.Gear
 pub type Grade = course_module.Grade
 pub type Handicap = effort.Handicap
 pub type Laps = timing.Laps
@@ -164,8 +166,8 @@ pub fn Race.tick(edit self, efforts: [Watts], edit reports: [Report]) fails Race
     every number, bike in reports { bike.brake_command <= @limits()[number] }
   }
 
-  // Up to that limit it's commanded the larger of what the road asks and the least load, and its
-  // motor follows the last command.
+  // Up to that limit it's commanded the larger of what the road asks in its gear and the least
+  // load, and its motor follows the last command.
   claim if succeeds {
     every number, bike in reports {
       asked = max(@bikes[number].road_torque(bike.shelter), @bikes[number].least_torque())

@@ -113,10 +113,11 @@ spec fn cost_so_far(race: Race, number: Size) -> Int {
   cost_of_road(race.course.height_at(position), position)
 }
 
-// Runs a race twice, with the same handicaps and watts. The second begins with any other limits,
-// and ignores every change of limit. Only the brakes and the cadences can differ. With limits of
-// 0 the second has no least load at all, so that doesn't change the race either.
-pub fn limits_do_not_change_the_race(
+// Runs a race twice, with the same handicaps and watts. The second begins with any other limits
+// and gears, and ignores every change to them. Only the brakes, the cadences and the gears can
+// differ. With limits of 0 the second has no least load at all, so that doesn't change the race
+// either.
+pub fn limits_and_gears_do_not_change_the_race(
   course: Course,
   riders: [Rider],
   others: [Rider],
@@ -141,7 +142,7 @@ pub fn limits_do_not_change_the_race(
 }
 
 spec fn without_pedals(report: Report) -> Report {
-  Report { ..report, brake_command: 0, brake_applied: 0, rpm: 0 }
+  Report { ..report, brake_command: 0, brake_applied: 0, rpm: 0, gear: 1 }
 }
 
 fn tick_alike(edit race: Race, edit other: Race, efforts: [Watts]) {

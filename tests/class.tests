@@ -23,6 +23,7 @@ fn random_class(seed: Int) -> Class {
     Rider {
       brake_limit: 100_000,
       handicap: if rng.chance(0.7) { 1000 } else { rng.between(250, 4000) },
+      gear: if rng.chance(0.3) { 13 } else { rng.between(1, 21) },
     }
   })
 

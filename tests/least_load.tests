@@ -1,25 +1,10 @@
 // The least load, which keeps the pedals from running away above 100 rpm.
 
-import peloton { Course, Race, Report, Rider, Segment, Watts, tick_length }
+import peloton { Rider, Segment, tick_length }
+import ./lone_rider { alone_on, ride, strong, swing }
 
-const strong = Rider { brake_limit: 100_000 }
 const sprint = [Segment { meters: 300, grade: 0 }]
 const drop = Segment { meters: 2000, grade: -80 }
-
-fn alone_on(segments: [Segment], rider: Rider = strong) -> Race {
-  Race.new(Course.new(segments, laps: 1), [rider])
-}
-
-// A lone rider's report at each tick.
-fn ride(edit race: Race, watts: Watts, time: Duration) -> List<Report> {
-  var reports = race.reports(), history = List<Report>()
-  for _ in 0..time / tick_length {
-    race.tick([watts], edit reports)
-    history.push(reports[0])
-  }
-
-  history
-}
 
 fn is_about(torque: Int, expected: Int) -> Bool { (torque - expected).abs() <= 50 }
 
@@ -67,12 +52,6 @@ test "a climb below 100 rpm is braked by the road alone" {
   last = try history.last()
   expect history.all(bike => bike.rpm < 100)
   expect last.rpm == 48 and last.brake_command == 28_764
-}
-
-// How far apart the largest and the smallest commands are.
-fn swing(history: [Report]) -> Int {
-  commands = history.map(bike => bike.brake_command)
-  (commands.max() else panic("no ticks")) - (commands.min() else panic("no ticks"))
 }
 
 // The flywheel turns by whole microradians, so a settled command can still flicker by 0.001 N m.

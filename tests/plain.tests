@@ -3,12 +3,17 @@
 
 import peloton { Report, Rider, Segment }
 
+const gear_percentages = [
+  25, 28, 32, 36, 40, 45, 50, 56, 63, 71, 80, 90, 100, 112, 125, 140, 160, 180, 200, 225, 250,
+]
+
 // The moment `top / bottom` ticks after the start.
 pub data Fraction { top: Int, bottom: Int }
 
 pub data PlainBike {
   limit: Int,
   handicap: Int,
+  gear: Int,
   command: Int = 0,
   applied: Int = 0,
   wheel_energy: Int = 0,
@@ -22,7 +27,12 @@ pub data PlainBike {
 pub data PlainRace { segments: List<Segment>, laps: Int, bikes: List<PlainBike>, ticks: Int = 0 }
 
 pub fn PlainRace.new(segments: [Segment], laps: Int, riders: [Rider]) -> PlainRace {
-  bikes = riders.map(rider => PlainBike { limit: rider.brake_limit, handicap: rider.handicap })
+  bikes = riders.map(rider => PlainBike {
+    limit: rider.brake_limit,
+    handicap: rider.handicap,
+    gear: rider.gear,
+  })
+
   PlainRace { segments, laps, bikes }
 }
 
@@ -50,6 +60,7 @@ pub fn expect_same(reports: [Report], plain: PlainRace) {
   for number, bike in plain.bikes {
     report = reports[number]
     expect report.brake_command == bike.command and report.brake_applied == bike.applied
+    expect report.gear == bike.gear
     expect report.position == bike.position and report.speed == bike.step / 10
     expect (F64(report.rpm) - F64(bike.turn) * 0.00095493).abs() < 0.501
     expect report.shelter == plain.shelter(bike) and report.place == plain.place(bike)
@@ -142,7 +153,7 @@ fn PlainRace.road_torque(self, bike: PlainBike) -> Int {
   if @has_finished(bike) { return 0 }
   torque = (8000 + @force(bike.position, bike.step, @shelter(bike)) * 2 / 5) * 1000 / bike.handicap
   eased = if bike.turn < 42_000 { torque * bike.turn / 42_000 } else { torque }
-  max(eased, 0)
+  max(eased, 0) * gear_percentages[bike.gear - 1] / 100
 }
 
 // 1 N m for each rpm over 100, rounded up.
