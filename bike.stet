@@ -4,7 +4,7 @@ import ./brake { Brake, least_load, least_load_at, road_feel, torque_for }
 import ./course { Course, Cursor, Distance, Grade, road_ahead_rises_with_the_course }
 import ./effort { Handicap, Watts, no_handicap, tick_length, work }
 import ./flywheel { Flywheel, Torque }
-import ./gears { Gear, Gearbox, default_gear, geared, in_gear }
+import ./gears { Gear, Gearbox, Shift, default_gear, geared, in_gear }
 import ./road { Motion, Shelter, cost_of_road, force_at, resistance }
 import ./timing { Crossing, Laps, Ticks, has_added_a_lap, is_earlier, moment }
 
@@ -138,6 +138,8 @@ internal fn Bike.set_brake_limit(edit self, limit: Torque) {
   @brake.request(max(@brake.command, least_load(@flywheel.turn)))
 }
 
+internal fn Bike.shift(edit self, choice: Shift) { @gearbox.shift(choice) }
+
 internal fn Bike.is_ahead_of(self, other: Bike) -> Bool {
   claim result == (@standing() > other.standing())
   claim result == leads(@position, @finish, other.position, other.finish)
@@ -252,6 +254,13 @@ internal spec fn Bike.commanded(self, shelter: Shelter) -> Bike {
 internal spec fn Bike.limited(self, limit: Torque) -> Bike {
   var bike = self
   bike.set_brake_limit(limit)
+  bike
+}
+
+// What `shift` leaves.
+internal spec fn Bike.shifted(self, choice: Shift) -> Bike {
+  var bike = self
+  bike.shift(choice)
   bike
 }
 

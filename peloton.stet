@@ -14,7 +14,7 @@ import ./brake { motor_after }
 import ./course as course_module
 import ./effort
 import ./flywheel
-import ./gears
+import ./gears { gear_after }
 import ./pack { Pack, shelter_from }
 import ./road
 import ./timing
@@ -33,6 +33,7 @@ pub type Report = bike_module.Report
 pub type Rider = bike_module.Rider
 pub type Segment = course_module.Segment
 pub type Shelter = road.Shelter
+pub type Shift = gears.Shift
 pub type Step = road.Step
 pub type Ticks = timing.Ticks
 pub type Torque = flywheel.Torque
@@ -81,6 +82,10 @@ pub fn Race.new(take course: Course, riders: [Rider]) -> Race fails RaceError {
   claim fails == riders.is_empty()
   claim if succeeds { result.limits() == riders.map(rider => rider.brake_limit) }
   claim if succeeds { result.handicaps() == riders.map(rider => rider.handicap) }
+  claim if succeeds {
+    every number, bike in result.reports() { bike.gear == riders[number].gear }
+  }
+
   claim if succeeds {
     result.course == course and result.ticks == 0 and every bike in result.reports() {
       bike.position == 0
@@ -285,6 +290,26 @@ pub fn Race.set_brake_limit(edit self, number: Int, limit: Torque) fails RaceErr
 
   edit bike = @bikes.get(number) else fail :no_such_bike(number)
   bike.set_brake_limit(limit)
+}
+
+// Changes a rider's gear. A fresh report shows it at once, and the next tick's command is in it.
+pub fn Race.shift(edit self, number: Int, choice: Shift) fails RaceError {
+  claim succeeds == (0 <= number < @bikes.size)
+  claim @bikes.size == (old @bikes).size
+  claim every each, was in old @bikes {
+    @bikes[each] == if each == number { was.shifted(choice) } else { was }
+  }
+
+  // Nothing else that's reported changes, so the command waits for the next tick.
+  claim @course == old @course and @ticks == old @ticks
+  claim @limits() == (old self).limits() and @handicaps() == (old self).handicaps()
+  claim every each, was in (old self).reports() {
+    @reports()[each]
+      == if each == number { Report { ..was, gear: gear_after(choice, was.gear) } } else { was }
+  }
+
+  edit bike = @bikes.get(number) else fail :no_such_bike(number)
+  bike.shift(choice)
 }
 
 // Bike numbers, from the leader back. Level riders are listed as they last stood, so show their

@@ -2,12 +2,12 @@
 // and is only here to be proved.
 
 import ./bike { pedals_do_not_move_the_bike, spots }
-import ./peloton { Course, Race, Report, Rider, Torque, Watts }
+import ./peloton { Course, Race, Report, Rider, Shift, Torque, Watts }
 import ./reordering { lists_everyone, reordering_keeps_items }
 import ./road { cost_of_road }
 
 // Everything that a caller can do to a race.
-pub type Call = tick(List<Watts>) | set_brake_limit(Int, Torque)
+pub type Call = tick(List<Watts>) | set_brake_limit(Int, Torque) | shift(Int, Shift)
 
 // Keeps one rider's lap times as the README says to, by saving `last` when `completed` goes up.
 // Once they've finished, there's a time for each lap, and those add up to their finishing time.
@@ -29,6 +29,7 @@ pub fn laps_add_up(
 
     match call {
       :set_brake_limit(bike, limit) => race.set_brake_limit(bike, limit) catch _ {}
+      :shift(bike, choice) => race.shift(bike, choice) catch _ {}
       :tick(efforts) => {
         race.tick(efforts, edit reports) catch _ { continue }
         laps = reports[number].laps
@@ -68,6 +69,7 @@ pub fn motor_keeps_to_the_limit(
       :set_brake_limit(bike, limit) => if bike != number {
         race.set_brake_limit(bike, limit) catch _ {}
       }
+      :shift(bike, choice) => race.shift(bike, choice) catch _ {}
       :tick(efforts) => race.tick(efforts, edit reports) catch _ {}
     }
   }
@@ -96,6 +98,7 @@ pub fn the_road_is_never_free(
 
     match call {
       :set_brake_limit(bike, limit) => race.set_brake_limit(bike, limit) catch _ {}
+      :shift(bike, choice) => race.shift(bike, choice) catch _ {}
       :tick(efforts) => {
         race.tick(efforts, edit reports) catch _ { continue }
         spec pedaled += efforts[number] * riders[number].handicap * 10_000
@@ -133,6 +136,7 @@ pub fn limits_and_gears_do_not_change_the_race(
 
     match call {
       :set_brake_limit(bike, limit) => race.set_brake_limit(bike, limit) catch _ {}
+      :shift(bike, choice) => race.shift(bike, choice) catch _ {}
       :tick(efforts) => tick_alike(edit race, edit other, efforts)
     }
   }
@@ -193,7 +197,7 @@ proof fn alike_races_have_one_pack(race: Race, other: Race) {
 }
 
 // Runs a race twice. In the second, bike n has the rider who was on bike `seats[n]` in the first,
-// with their watts and their changes of limit. Each rider gets just the same reports in both.
+// with their watts, shifts and changes of limit. Each rider gets just the same reports in both.
 pub fn bike_numbers_do_not_change_the_race(
   course: Course,
   riders: [Rider],
@@ -211,6 +215,10 @@ pub fn bike_numbers_do_not_change_the_race(
       :set_brake_limit(bike, limit) => if seats.get(bike) is some(seat) {
         race.set_brake_limit(seat, limit)
         swapped.set_brake_limit(bike, limit)
+      }
+      :shift(bike, choice) => if seats.get(bike) is some(seat) {
+        race.shift(seat, choice)
+        swapped.shift(bike, choice)
       }
       :tick(efforts) => if efforts.size == seats.size {
         tick_reseated(edit race, edit swapped, seats, efforts)

@@ -1,11 +1,12 @@
 // Whole classes, run through the public calls only.
 
-import peloton { Course, Race, Report, Rider, Segment, Torque, Watts }
+import peloton { Course, Race, Report, Rider, Segment, Shift, Torque, Watts }
 import random
 import ./plain { PlainRace, expect_same }
 
-// A part of a class, for which each bike's effort and limit stay the same.
-data Interval { efforts: List<Watts>, limits: List<Torque> }
+// A part of a class, for which each bike's effort and limit stay the same. A rider may shift as it
+// begins.
+data Interval { efforts: List<Watts>, limits: List<Torque>, shifts: List<Shift?> }
 data Class { segments: List<Segment>, laps: Int, riders: List<Rider>, intervals: List<Interval> }
 
 const ticks_per_interval = 100
@@ -36,9 +37,18 @@ fn random_class(seed: Int) -> Class {
       _ => Watts(if rng.chance(0.03) { 0 } else { rng.between(least, most) }),
     ),
     limits: List.filled_by(size, _ => Torque(rng.between(0, top_limit) * 1000)),
+    shifts: List.filled_by(size, _ => if rng.chance(0.3) { random_shift(edit rng) } else { none }),
   })
 
   Class { segments, laps: rng.between(1, 3), riders, intervals }
+}
+
+fn random_shift(edit rng: random.Rng) -> Shift {
+  match rng.below(3) {
+    0 => :harder
+    1 => :easier
+    else => :to_gear(rng.between(1, 21))
+  }
 }
 
 // The reports of every tick.
@@ -47,6 +57,10 @@ fn Class.run(self) -> List<List<Report>> {
   var reports = race.reports(), history = List<List<Report>>()
   for interval in @intervals {
     for number, limit in interval.limits { race.set_brake_limit(number, limit) }
+    for number, shift in interval.shifts {
+      if shift is some(choice) { race.shift(number, choice) }
+    }
+
     for _ in 0..ticks_per_interval {
       race.tick(interval.efforts, edit reports)
       expect race.order().map(number => reports[number].place).is_sorted()
@@ -65,6 +79,10 @@ test "every tick agrees with the plain version" (seed: Int) {
   var plain = PlainRace.new(class.segments, class.laps, class.riders)
   for interval in class.intervals {
     for number, limit in interval.limits { plain.set_brake_limit(number, limit) }
+    for number, shift in interval.shifts {
+      if shift is some(choice) { plain.shift(number, choice) }
+    }
+
     for _ in 0..ticks_per_interval {
       plain.tick(interval.efforts.map(watts => Int(watts)))
       expect_same(history[plain.ticks - 1], plain)
@@ -83,6 +101,7 @@ test "swapping bikes changes nothing about anyone's race" (seed: Int) {
     intervals: class.intervals.map(interval => Interval {
       efforts: seats.map(seat => interval.efforts[seat]),
       limits: seats.map(seat => interval.limits[seat]),
+      shifts: seats.map(seat => interval.shifts[seat]),
     }),
   }
 
@@ -102,4 +121,20 @@ test "brake limits change nothing but the pedals" (seed: Int) {
   }
 
   expect unlimited.run().map(without_pedals) == class.run().map(without_pedals)
+}
+
+fn without_gears(reports: [Report]) -> List<Report> {
+  without_pedals(reports).map(report => Report { ..report, gear: 13 })
+}
+
+test "gears and shifts change nothing but the pedals" (seed: Int) {
+  set_time_limit(120s)
+  class = random_class(seed)
+  fixed = Class {
+    ..class,
+    riders: class.riders.map(rider => Rider { ..rider, gear: 13 }),
+    intervals: class.intervals.map(each => Interval { ..each, shifts: [] }),
+  }
+
+  expect fixed.run().map(without_pedals) == class.run().map(without_gears)
 }

@@ -1,6 +1,6 @@
 // Gears, as a rider feels them.
 
-import peloton { Rider, Segment }
+import peloton { Course, Race, Report, Rider, Segment, tick_length }
 import ./lone_rider { alone_on, ride, strong }
 
 const flat = Segment { meters: 2000, grade: 0 }
@@ -29,4 +29,36 @@ test "a gear scales the road after the handicap and the easing below 40 rpm" {
   var race = alone_on([steep], Rider { ..strong, handicap: 1500, gear })
   last = try ride(edit race, 100, 90s).last()
   expect last.rpm == rpm and last.brake_command == command
+}
+
+test "a shift shows at once, and changes the command at the next tick" {
+  var race = alone_on([flat], Rider { ..strong, gear: 17 })
+  before = try ride(edit race, 250, 90s).last()
+  race.shift(0, :to_gear(20))
+  expect race.reports() == [Report { ..before, gear: 20 }]
+  race.shift(0, :harder)
+  race.shift(0, :harder)
+  expect race.reports() == [Report { ..before, gear: 21 }] and before.brake_command == 28_340
+
+  // Gear 17 is 160% of 17,713, and gear 21 is 250%.
+  expect ride(edit race, 250, tick_length)[0].brake_command == 44_282
+}
+
+test "a shift moves one gear, and stays at either end" {
+  (gear, easier, harder) = each((1, 1, 2), (13, 12, 14), (21, 20, 21))
+  var race = Race.new(Course.new([flat]), List.filled(3, Rider { ..strong, gear }))
+  race.shift(0, :easier)
+  race.shift(2, :harder)
+  expect race.reports().map(bike => bike.gear) == [easier, gear, harder]
+}
+
+test "a finisher can shift, and still has just their least load" {
+  var race = alone_on([Segment { meters: 1, grade: 0 }])
+  _ = ride(edit race, 250, 60s)
+  var unshifted = copy race
+  gear = each(1, 21)
+  race.shift(0, :to_gear(gear))
+  expect race.is_over()
+  expect ride(edit race, 250, 2s)
+    == ride(edit unshifted, 250, 2s).map(bike => Report { ..bike, gear })
 }

@@ -1,7 +1,7 @@
 // A plain version of the race, to test the package against. It calls none of the package's code and
 // keeps no order, cursor or cache: it searches the course and compares every pair in each tick.
 
-import peloton { Report, Rider, Segment }
+import peloton { Report, Rider, Segment, Shift }
 
 const gear_percentages = [
   25, 28, 32, 36, 40, 45, 50, 56, 63, 71, 80, 90, 100, 112, 125, 140, 160, 180, 200, 225, 250,
@@ -54,6 +54,15 @@ pub fn PlainRace.set_brake_limit(edit self, number: Int, limit: Int) {
   edit bike = @bikes[number]
   bike.limit = limit
   bike.command = min(max(bike.command, bike.least_load()), limit)
+}
+
+pub fn PlainRace.shift(edit self, number: Int, choice: Shift) {
+  edit bike = @bikes[number]
+  match choice {
+    :to_gear(gear) => bike.gear = gear
+    :harder => if bike.gear < 21 { bike.gear += 1 }
+    :easier => if bike.gear > 1 { bike.gear -= 1 }
+  }
 }
 
 pub fn expect_same(reports: [Report], plain: PlainRace) {
