@@ -4,12 +4,18 @@ import ./brake { Brake, least_load, least_load_at, road_feel, torque_for }
 import ./course { Course, Cursor, Distance, Grade, road_ahead_rises_with_the_course }
 import ./effort { Handicap, Watts, no_handicap, tick_length, work }
 import ./flywheel { Flywheel, Torque }
-import ./gears { Gear, Gearbox, Shift, default_gear, geared, in_gear }
+import ./gears { Cadence, Gear, Gearbox, Shift, default_gear, geared, in_gear, is_time_to_look }
 import ./road { Motion, Shelter, cost_of_road, force_at, resistance }
 import ./timing { Crossing, Laps, Ticks, has_added_a_lap, is_earlier, moment }
 
 // There's no default limit, since only the rider can say what's safe for them.
-pub data Rider { brake_limit: Torque, handicap: Handicap = no_handicap, gear: Gear = default_gear }
+pub data Rider {
+  brake_limit: Torque,
+  handicap: Handicap = no_handicap,
+  gear: Gear = default_gear,
+  // Choosing one turns the automatic on.
+  chosen_cadence: Cadence? = none,
+}
 
 // One bike, as it is at the end of a tick.
 pub data Report {
@@ -19,6 +25,8 @@ pub data Report {
   brake_applied: Torque,
   rpm: Int,
   gear: Gear,
+  // It's none while the automatic is off.
+  chosen_cadence: Cadence?,
   // From the start, over all laps. It stops at the finish line.
   position: Distance,
   // In millimeters a second, and 0 after the finish.
@@ -48,7 +56,7 @@ internal fn Bike.at_start(rider: Rider, course: Course) -> Bike {
   Bike {
     brake: Brake.released(rider.brake_limit),
     flywheel: Flywheel.at_rest(),
-    gearbox: Gearbox.new(rider.gear),
+    gearbox: Gearbox.new(rider.gear, rider.chosen_cadence),
     handicap: rider.handicap,
     laps: Laps.none_yet(),
     motion: Motion.at_rest(),
@@ -122,6 +130,13 @@ internal fn Bike.ride(edit self, watts: Watts, shelter: Shelter, course: Course,
   }
 }
 
+// Lets the automatic look, if it's due to in the tick that follows `ticks` whole ones. The rider
+// has moved by now, and the brake still has the last command.
+internal fn Bike.run_automatic(edit self, watts: Watts, ticks: Ticks) {
+  if not is_time_to_look(ticks) { return }
+  @gearbox.look(@flywheel.rpm(), @brake, is_driving: watts > 0 and @finish is none)
+}
+
 // Commands the brake for the road where the rider now is, in their gear, or for the least load if
 // that's more. The road asks nothing after the finish.
 internal fn Bike.feel_road(edit self, shelter: Shelter) {
@@ -158,6 +173,7 @@ internal fn Bike.report(self, place: Int, shelter: Shelter) -> Report {
     brake_applied: @brake.applied,
     rpm: @flywheel.rpm(),
     gear: @gearbox.gear,
+    chosen_cadence: @gearbox.chosen_cadence,
     position: @position,
     speed: @motion.step * (1s / tick_length) / 1000,
     grade: @cursor.grade,
@@ -227,7 +243,7 @@ internal spec fn Bike.spot(self) -> Spot { Spot { position: @position, finish: @
 
 pub spec fn Report.spot(self) -> Spot { Spot { position: @position, finish: @finish } }
 
-// What `pedal` and `ride` leave, for claims, which can't edit.
+// What `pedal`, `ride` and `run_automatic` leave, for claims, which can't edit.
 internal spec fn Bike.moved(
   self,
   watts: Watts,
@@ -240,6 +256,7 @@ internal spec fn Bike.moved(
   var bike = self
   bike.pedal(watts)
   bike.ride(watts, shelter, course, ticks)
+  bike.run_automatic(watts, ticks)
   bike
 }
 

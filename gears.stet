@@ -1,6 +1,8 @@
-// A bike's gears, which scale what the road asks of its brake.
+// A bike's gears, which scale what the road asks of its brake, and the automatic that can shift
+// them.
 
-import ./brake { RoadTorque }
+import ./brake { Brake, RoadTorque }
+import ./timing { Ticks }
 
 // From the easiest to the hardest.
 pub type Gear = Int where easiest_gear <= it <= hardest_gear
@@ -15,19 +17,52 @@ const percentages = [
   25, 28, 32, 36, 40, 45, 50, 56, 63, 71, 80, 90, 100, 112, 125, 140, 160, 180, 200, 225, 250,
 ]
 
-// What a rider can do with their gears. A shift past either end stays there.
-pub type Shift = to_gear(Gear) | harder | easier
+// The rpm that a rider can ask the automatic for.
+pub type Cadence = Int where 60 <= it <= 95
 
-internal type Gearbox { internal readonly gear: Gear }
+const ticks_between_looks = 50
+const rpm_per_gear = 7
+const max_gears_per_look = 3
 
-internal fn Gearbox.new(gear: Gear) -> Gearbox { Gearbox { gear } }
+// What a rider can do with their gears. A shift past either end stays there. `automatic` turns the
+// automatic on, from the present gear, and each of the others turns it off.
+pub type Shift = to_gear(Gear) | harder | easier | automatic(Cadence)
+
+internal type Gearbox {
+  internal readonly gear: Gear,
+  // It's none while the automatic is off.
+  internal readonly chosen_cadence: Cadence?,
+  // The rpm at the last look, which is kept while the automatic is off too.
+  internal readonly earlier_rpm: Size = 0,
+}
+
+internal fn Gearbox.new(gear: Gear, chosen_cadence: Cadence?) -> Gearbox {
+  Gearbox { gear, chosen_cadence }
+}
 
 internal fn Gearbox.shift(edit self, choice: Shift) {
+  @chosen_cadence = none
   match choice {
     :to_gear(gear) => @gear = gear
     :harder => @move_by(1)
     :easier => @move_by(-1)
+    :automatic(cadence) => @chosen_cadence = cadence
   }
+}
+
+// Whether the automatic looks in the tick that follows `ticks` whole ones.
+internal fn is_time_to_look(ticks: Ticks) -> Bool { (ticks + 1) % ticks_between_looks == 0 }
+
+// One look by the automatic. It shifts toward the chosen cadence, unless the rpm is already on its
+// way back there.
+internal fn Gearbox.look(edit self, rpm: Size, brake: Brake, is_driving: Bool) {
+  if is_driving and @chosen_cadence is some(cadence) {
+    gears = min((rpm - cadence).abs() / rpm_per_gear, max_gears_per_look)
+    if rpm < cadence and rpm <= @earlier_rpm { @move_by(-gears) }
+    if rpm > cadence and rpm >= @earlier_rpm and brake.is_ready_for_more() { @move_by(gears) }
+  }
+
+  @earlier_rpm = rpm
 }
 
 fn Gearbox.move_by(edit self, gears: Int) {
@@ -54,5 +89,10 @@ pub spec fn gear_after(choice: Shift, gear: Gear) -> Gear {
     :to_gear(chosen) => chosen
     :harder => if gear == 21 { 21 } else { gear + 1 }
     :easier => if gear == 1 { 1 } else { gear - 1 }
+    :automatic(_) => gear
   }
+}
+
+pub spec fn cadence_after(choice: Shift) -> Cadence? {
+  if choice is :automatic(cadence) { cadence } else { none }
 }

@@ -14,13 +14,14 @@ import ./brake { motor_after }
 import ./course as course_module
 import ./effort
 import ./flywheel
-import ./gears { gear_after }
+import ./gears { cadence_after, gear_after }
 import ./pack { Pack, shelter_from }
 import ./road
 import ./timing
 
 pub type Spot = bike_module.Spot
 
+pub type Cadence = gears.Cadence
 pub type Course = course_module.Course
 pub type CourseError = course_module.CourseError
 pub type Crossing = timing.Crossing
@@ -83,7 +84,9 @@ pub fn Race.new(take course: Course, riders: [Rider]) -> Race fails RaceError {
   claim if succeeds { result.limits() == riders.map(rider => rider.brake_limit) }
   claim if succeeds { result.handicaps() == riders.map(rider => rider.handicap) }
   claim if succeeds {
-    every number, bike in result.reports() { bike.gear == riders[number].gear }
+    every number, bike in result.reports() {
+      bike.gear == riders[number].gear and bike.chosen_cadence == riders[number].chosen_cadence
+    }
   }
 
   claim if succeeds {
@@ -245,6 +248,7 @@ pub fn Race.tick(edit self, efforts: [Watts], edit reports: [Report]) fails Race
 
     bike.pedal(efforts[number])
     bike.ride(efforts[number], @pack.shelters[number], @course, @ticks)
+    bike.run_automatic(efforts[number], @ticks)
   }
 
   // Everyone moves before anyone is compared, so a bike's number can't matter.
@@ -292,7 +296,8 @@ pub fn Race.set_brake_limit(edit self, number: Int, limit: Torque) fails RaceErr
   bike.set_brake_limit(limit)
 }
 
-// Changes a rider's gear. A fresh report shows it at once, and the next tick's command is in it.
+// Changes a rider's gear, or hands it to the automatic. A fresh report shows that at once, but the
+// command waits for the next tick.
 pub fn Race.shift(edit self, number: Int, choice: Shift) fails RaceError {
   claim succeeds == (0 <= number < @bikes.size)
   claim @bikes.size == (old @bikes).size
@@ -300,12 +305,16 @@ pub fn Race.shift(edit self, number: Int, choice: Shift) fails RaceError {
     @bikes[each] == if each == number { was.shifted(choice) } else { was }
   }
 
-  // Nothing else that's reported changes, so the command waits for the next tick.
+  // Nothing else that's reported changes, not even the command.
   claim @course == old @course and @ticks == old @ticks
   claim @limits() == (old self).limits() and @handicaps() == (old self).handicaps()
   claim every each, was in (old self).reports() {
     @reports()[each]
-      == if each == number { Report { ..was, gear: gear_after(choice, was.gear) } } else { was }
+      == if each == number {
+        Report { ..was, gear: gear_after(choice, was.gear), chosen_cadence: cadence_after(choice) }
+      } else {
+        was
+      }
   }
 
   edit bike = @bikes.get(number) else fail :no_such_bike(number)

@@ -146,7 +146,7 @@ pub fn limits_and_gears_do_not_change_the_race(
 }
 
 spec fn without_pedals(report: Report) -> Report {
-  Report { ..report, brake_command: 0, brake_applied: 0, rpm: 0, gear: 1 }
+  Report { ..report, brake_command: 0, brake_applied: 0, rpm: 0, gear: 1, chosen_cadence: none }
 }
 
 fn tick_alike(edit race: Race, edit other: Race, efforts: [Watts]) {

@@ -25,6 +25,7 @@ fn random_class(seed: Int) -> Class {
       brake_limit: 100_000,
       handicap: if rng.chance(0.7) { 1000 } else { rng.between(250, 4000) },
       gear: if rng.chance(0.3) { 13 } else { rng.between(1, 21) },
+      chosen_cadence: if rng.chance(0.3) { rng.between(60, 95) } else { none },
     }
   })
 
@@ -44,9 +45,10 @@ fn random_class(seed: Int) -> Class {
 }
 
 fn random_shift(edit rng: random.Rng) -> Shift {
-  match rng.below(3) {
+  match rng.below(4) {
     0 => :harder
     1 => :easier
+    2 => :automatic(rng.between(60, 95))
     else => :to_gear(rng.between(1, 21))
   }
 }
@@ -112,7 +114,22 @@ fn without_pedals(reports: [Report]) -> List<Report> {
   reports.map(report => Report { ..report, brake_command: 0, brake_applied: 0, rpm: 0 })
 }
 
-test "brake limits change nothing but the pedals" (seed: Int) {
+// The automatic goes by the cadence, so a limit can change the gears of a rider who has used it.
+fn without_automatic_gears(history: [List<Report>]) -> List<List<Report>> {
+  var hidden = copy history, has_used_it = Set<Int>()
+  for edit reports in hidden {
+    for number, edit report in reports {
+      if report.chosen_cadence is not none { has_used_it.add(number) }
+      if has_used_it.has(number) { report.gear = 13 }
+    }
+  }
+
+  hidden
+}
+
+test "brake limits change nothing but the pedals, and the gears that the automatic picks" (
+  seed: Int,
+) {
   set_time_limit(120s)
   class = random_class(seed)
   unlimited = Class {
@@ -120,11 +137,12 @@ test "brake limits change nothing but the pedals" (seed: Int) {
     intervals: class.intervals.map(each => Interval { ..each, limits: [] }),
   }
 
-  expect unlimited.run().map(without_pedals) == class.run().map(without_pedals)
+  expect without_automatic_gears(unlimited.run()).map(without_pedals)
+    == without_automatic_gears(class.run()).map(without_pedals)
 }
 
 fn without_gears(reports: [Report]) -> List<Report> {
-  without_pedals(reports).map(report => Report { ..report, gear: 13 })
+  without_pedals(reports).map(report => Report { ..report, gear: 13, chosen_cadence: none })
 }
 
 test "gears and shifts change nothing but the pedals" (seed: Int) {
@@ -132,7 +150,7 @@ test "gears and shifts change nothing but the pedals" (seed: Int) {
   class = random_class(seed)
   fixed = Class {
     ..class,
-    riders: class.riders.map(rider => Rider { ..rider, gear: 13 }),
+    riders: class.riders.map(rider => Rider { ..rider, gear: 13, chosen_cadence: none }),
     intervals: class.intervals.map(each => Interval { ..each, shifts: [] }),
   }
 

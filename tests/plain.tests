@@ -14,6 +14,9 @@ pub data PlainBike {
   limit: Int,
   handicap: Int,
   gear: Int,
+  cadence: Int?,
+  // The rpm now, and at each of the 50 ticks before, oldest first.
+  rpms: List<Int> = [0],
   command: Int = 0,
   applied: Int = 0,
   wheel_energy: Int = 0,
@@ -31,6 +34,7 @@ pub fn PlainRace.new(segments: [Segment], laps: Int, riders: [Rider]) -> PlainRa
     limit: rider.brake_limit,
     handicap: rider.handicap,
     gear: rider.gear,
+    cadence: rider.chosen_cadence,
   })
 
   PlainRace { segments, laps, bikes }
@@ -42,6 +46,7 @@ pub fn PlainRace.tick(edit self, efforts: [Int]) {
     var bike = copy @bikes[number]
     bike.pedal(efforts[number])
     if not @has_finished(bike) { @ride(edit bike, efforts[number], shelters[number]) }
+    if (@ticks + 1) % 50 == 0 and efforts[number] != 0 and not @has_finished(bike) { bike.look() }
     @bikes[number] = bike
   }
 
@@ -62,14 +67,17 @@ pub fn PlainRace.shift(edit self, number: Int, choice: Shift) {
     :to_gear(gear) => bike.gear = gear
     :harder => if bike.gear < 21 { bike.gear += 1 }
     :easier => if bike.gear > 1 { bike.gear -= 1 }
+    :automatic(_) => {}
   }
+
+  bike.cadence = if choice is :automatic(cadence) { cadence } else { none }
 }
 
 pub fn expect_same(reports: [Report], plain: PlainRace) {
   for number, bike in plain.bikes {
     report = reports[number]
     expect report.brake_command == bike.command and report.brake_applied == bike.applied
-    expect report.gear == bike.gear
+    expect report.gear == bike.gear and report.chosen_cadence == bike.cadence
     expect report.position == bike.position and report.speed == bike.step / 10
     expect (F64(report.rpm) - F64(bike.turn) * 0.00095493).abs() < 0.501
     expect report.shelter == plain.shelter(bike) and report.place == plain.place(bike)
@@ -179,4 +187,20 @@ fn PlainBike.pedal(edit self, watts: Int) {
   torque = @applied + 500 + @turn * @turn / 3_333_333
   @turn = min(@turn, @wheel_energy / torque)
   @wheel_energy -= torque * @turn
+
+  @rpms.push((2 * @turn * 6000 + 6_283_185) / (2 * 6_283_185))
+  if @rpms.size > 51 { _ = @rpms.remove(0) }
+}
+
+// The automatic, one gear at a time.
+fn PlainBike.look(edit self) {
+  cadence = @cadence else return
+  (earlier, rpm) = (@rpms[0], @rpms[50])
+  is_held = @command == @limit or @command > @applied + 1000
+  for difference in [7, 14, 21] {
+    if rpm <= cadence - difference and not (rpm > earlier) and @gear > 1 { @gear -= 1 }
+    if rpm >= cadence + difference and not (rpm < earlier) and not is_held and @gear < 21 {
+      @gear += 1
+    }
+  }
 }

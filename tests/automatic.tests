@@ -1,0 +1,104 @@
+// The automatic, which shifts toward a rider's chosen cadence.
+
+import peloton { Report, Rider, Segment, Shift, tick_length }
+import ./lone_rider { alone_on, ride, strong }
+
+const beginner = Rider { ..strong, chosen_cadence: 85 }
+const flat = Segment { meters: 2000, grade: 0 }
+const steep = Segment { meters: 2000, grade: 100 }
+
+// Each change of gear, as its tick and the new gear, for a ride that began in gear 13.
+fn shifts(history: [Report]) -> List<(Int, Int)> {
+  var found = List<(Int, Int)>(), gear = 13
+  for index, bike in history {
+    if bike.gear != gear { found.push((index + 1, bike.gear)) }
+    gear = bike.gear
+  }
+
+  found
+}
+
+test "a cadence turns the automatic on from the present gear, and a shift turns it off" {
+  var race = alone_on([flat], Rider { ..strong, gear: 17 })
+  before = try ride(edit race, 250, 90s).last()
+  expect before.chosen_cadence is none and before.brake_command == 28_340
+
+  race.shift(0, :automatic(85))
+  expect race.reports() == [Report { ..before, gear: 17, chosen_cadence: 85 }]
+
+  race.shift(0, :to_gear(20))
+  race.shift(0, :harder)
+  race.shift(0, :harder)
+  expect race.reports() == [Report { ..before, gear: 21 }]
+  expect race.shift(1, :harder) fails :no_such_bike(1)
+}
+
+test "a shift that leaves the gear as it was still turns the automatic off" {
+  var race = alone_on([flat], Rider { ..beginner, gear: each(1, 21) })
+  before = race.reports()[0]
+  past_the_end = if before.gear == 1 { Shift.easier } else { Shift.harder }
+  race.shift(0, each(past_the_end, :to_gear(before.gear)))
+  expect before.chosen_cadence == 85
+  expect race.reports() == [Report { ..before, chosen_cadence: none }]
+}
+
+test "it shifts down for a climb, and not for a rider who has stopped pedaling" {
+  var race = alone_on([steep], beginner)
+  history = ride(edit race, 150, 90s)
+  last = try history.last()
+  expect shifts(history) == [(250, 10), (300, 7), (350, 4), (950, 3)]
+  expect last.rpm == 89 and last.brake_command == 13_094
+
+  resting = ride(edit race, 0, 20s)
+  expect resting.all(bike => bike.gear == 3) and (try resting.last()).rpm == 0
+}
+
+test "it leaves a rider in the gear that they shift to" {
+  var race = alone_on([steep], beginner)
+  _ = ride(edit race, 150, 90s)
+  race.shift(0, :harder)
+  history = ride(edit race, 150, 30s)
+  last = try history.last()
+  expect history.all(bike => bike.gear == 4 and bike.chosen_cadence is none)
+  expect last.rpm == 82 and last.brake_command == 14_731
+}
+
+test "it doesn't pile up gears behind a low limit, or ahead of the motor" {
+  var race = alone_on([flat], Rider { ..beginner, brake_limit: 9000 })
+  limited = ride(edit race, 250, 60s)
+  expect (try limited.last()).rpm == 145
+
+  race.set_brake_limit(0, 100_000)
+  history = limited + ride(edit race, 250, 60s)
+  last = try history.last()
+  expect shifts(history) == [(6600, 16)]
+  expect last.rpm == 86 and last.brake_command == 24_808
+}
+
+test "it follows the hills, changes no time, and stops at the finish" {
+  hills = [
+    Segment { meters: 500, grade: 0 },
+    Segment { meters: 300, grade: 80 },
+    Segment { meters: 600, grade: -60 },
+  ]
+  var race = alone_on(hills, Rider { ..beginner, brake_limit: 60_000 })
+  history = ride(edit race, 250, 240s)
+  last = try history.last()
+  expect [5000, 10_000, 14_000].map(tick => history[tick - 1].gear) == [16, 10, 21]
+  expect history.all(bike => bike.finish is none or bike.gear == 19)
+  expect last.laps.total == 171_713_501us and last.rpm == 116
+
+  var by_hand = alone_on(hills, Rider { brake_limit: 60_000 })
+  expect (try ride(edit by_hand, 250, 240s).last()).finish == last.finish
+}
+
+test "it keeps to the race's 50th ticks, and knows the rpm from before it was turned on" {
+  var race = alone_on([steep])
+  grinding = ride(edit race, 150, 90s + 49 * tick_length)
+  race.shift(0, :automatic(85))
+  history = grinding + ride(edit race, 150, tick_length)
+  expect shifts(history) == [(9050, 10)]
+
+  // That tick's command is already in the new gear.
+  expect history[9049].brake_command < history[9048].brake_command * 3 / 4
+}
