@@ -1,19 +1,20 @@
 // Runs and times an hour's class on a dozen bikes, whose efforts change every second.
 
-import peloton { Course, Race, Rider, Segment, Watts, tick_length }
+import peloton { Cadence, Course, Race, Rider, Segment, Watts, tick_length }
 import random
 
 const bikes = 12
 const brake_limit = 25_000
 
 // Efforts within `spread` watts of 200. A small spread keeps a tight bunch, which is the most work.
-fn time_an_hour(name: Str, spread: Int) {
+fn time_an_hour(name: Str, spread: Int, chosen_cadence: Cadence? = none) {
   circuit = [
     Segment { meters: 1500, grade: 0 },
     Segment { meters: 500, grade: 50 },
     Segment { meters: 500, grade: -50 },
   ]
-  var race = Race.new(Course.new(circuit, laps: 100), List.filled(bikes, Rider { brake_limit }))
+  riders = List.filled(bikes, Rider { brake_limit, chosen_cadence })
+  var race = Race.new(Course.new(circuit, laps: 100), riders)
   var reports = race.reports(), efforts = List.filled(bikes, Watts(0)), rng = random.new(1)
 
   start = Clock.monotonic()
@@ -35,4 +36,5 @@ fn main() {
   time_an_hour("all level", 0)
   time_an_hour("tight bunch", 20)
   time_an_hour("strung out", 200)
+  time_an_hour("strung out, on the automatic", 200, chosen_cadence: 85)
 }

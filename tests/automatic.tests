@@ -102,3 +102,16 @@ test "it keeps to the race's 50th ticks, and knows the rpm from before it was tu
   // That tick's command is already in the new gear.
   expect history[9049].brake_command < history[9048].brake_command * 3 / 4
 }
+
+test "it settles on one gear under steady watts, and doesn't hunt" {
+  set_time_limit(120s)
+  road = Segment { meters: 50_000, grade: each(-30, 0, 60, 100) }
+  (watts, cadence) = (each(75, 150, 300), each(60, 85, 95))
+  var race = alone_on([road], Rider { ..strong, chosen_cadence: cadence })
+  settled = try ride(edit race, watts, 3m).last()
+  expect ride(edit race, watts, 1m).all(bike => bike.gear == settled.gear)
+
+  // It's near the cadence, unless it has run out of gears.
+  expect settled.rpm >= cadence - 6 or settled.gear == 1
+  expect settled.rpm <= cadence + 6 or settled.gear == 21
+}

@@ -1,7 +1,7 @@
 // Gears, as a rider feels them.
 
 import peloton { Course, Race, Report, Rider, Segment, tick_length }
-import ./lone_rider { alone_on, ride, strong }
+import ./lone_rider { alone_on, ride, strong, swing }
 
 const flat = Segment { meters: 2000, grade: 0 }
 const climb = Segment { meters: 2000, grade: 60 }
@@ -61,4 +61,14 @@ test "a finisher can shift, and still has just their least load" {
   expect race.is_over()
   expect ride(edit race, 250, 2s)
     == ride(edit unshifted, 250, 2s).map(bike => Report { ..bike, gear })
+}
+
+// The flywheel turns by whole microradians, and a hard gear scales up the flicker from that.
+test "the brake settles under steady watts, in the easiest gear and the hardest" {
+  set_time_limit(120s)
+  road = Segment { meters: 50_000, grade: each(-80, 0, 100) }
+  watts = each(40, 250, 700)
+  var race = alone_on([road], Rider { ..strong, gear: each(1, 21) })
+  _ = ride(edit race, watts, 4m)
+  expect swing(ride(edit race, watts, 20s)) <= 5
 }

@@ -12,14 +12,18 @@ data Extremes {
   // The longest unbroken time for which half of the riders were sheltered.
   bunched: Duration = 0s,
   elapsed: Duration = 0s,
+  // Every gear that the automatic had a rider in.
+  automatic_gears: Set<Int> = Set(),
 }
 
 // Handicaps bring everyone to about 280 W, so that they ride as a bunch. Each second, a rider may
-// ease off, attack or change their limit.
+// ease off, attack or change their limit. Every second rider is on the automatic.
 fn ride_beside_plain(segments: [Segment], laps: Int, size: Int, seed: Int) -> Extremes {
   var rng = random.new(seed)
-  riders = List.filled_by(size, _ => {
-    Rider { brake_limit: 100_000, handicap: rng.between(400, 2500) }
+  riders = List.filled_by(size, number => Rider {
+    brake_limit: 100_000,
+    handicap: rng.between(400, 2500),
+    chosen_cadence: if number % 2 == 1 { 60 + 7 * (number / 2) } else { none },
   })
 
   var race = Race.new(Course.new(segments, laps), riders)
@@ -49,6 +53,7 @@ fn ride_beside_plain(segments: [Segment], laps: Int, size: Int, seed: Int) -> Ex
       for bike in reports {
         extremes.brake = max(extremes.brake, bike.brake_applied)
         extremes.speed = max(extremes.speed, bike.speed)
+        if bike.chosen_cadence is not none { extremes.automatic_gears.add(bike.gear) }
       }
     }
   }
@@ -73,6 +78,7 @@ test "a dozen riders agree with the plain version over a hilly race of 7.5 km" {
   reached = ride_beside_plain(circuit, laps: 3, size: 12, seed: 1)
   expect reached.elapsed > 10m and reached.bunched > 2m
   expect reached.brake == 100_000 and reached.speed > 18_000
+  expect reached.automatic_gears.size >= 20
 }
 
 // The finishing time of a rider who is alone, and so has no wheel to follow or be caught by.
