@@ -24,6 +24,9 @@ const ticks_between_looks = 50
 const rpm_per_gear = 7
 const max_gears_per_look = 3
 
+// How many gears one shift goes up by. It's negative for an easier gear.
+type Move = Int where -max_gears_per_look <= it <= max_gears_per_look
+
 // What a rider can do with their gears. A shift past either end stays there. `automatic` turns the
 // automatic on, from the present gear, and each of the others turns it off.
 pub type Shift = to_gear(Gear) | harder | easier | automatic(Cadence)
@@ -65,7 +68,7 @@ internal fn Gearbox.look(edit self, rpm: Size, brake: Brake, is_driving: Bool) {
   @earlier_rpm = rpm
 }
 
-fn Gearbox.move_by(edit self, gears: Int) {
+fn Gearbox.move_by(edit self, gears: Move) {
   @gear = (@gear + gears).clamp(easiest_gear, hardest_gear)
 }
 
