@@ -133,6 +133,9 @@ internal fn Bike.ride(edit self, watts: Watts, shelter: Shelter, course: Course,
 // Lets the automatic look, if it's due to in the tick that follows `ticks` whole ones. The rider
 // has moved by now, and the brake still has the last command.
 internal fn Bike.run_automatic(edit self, watts: Watts, ticks: Ticks) {
+  claim @has_shifted(old self, watts, ticks + 1)
+  claim self == Bike { ..old self, gearbox: @gearbox }
+
   if not is_time_to_look(ticks) { return }
   @gearbox.look(@flywheel.rpm(), @brake, is_driving: watts > 0 and @finish is none)
 }
@@ -252,6 +255,7 @@ internal spec fn Bike.moved(
   ticks: Ticks,
 ) -> Bike {
   require @is_on(course), @is_timed_within(ticks)
+  claim result.has_shifted(self, watts, ticks + 1)
 
   var bike = self
   bike.pedal(watts)
@@ -335,6 +339,19 @@ internal spec fn Bike.has_paid_for_the_road(
         + pedaled
         - cost_of_road(height, distance)
         - before.motion.cost_of_air(pedaled, shelter, distance)
+}
+
+// What the automatic does in the race's `tick`th tick. In every 50th it looks, and notes the rpm
+// for its next look. It goes by the command that stood before, and where the motor and rider are
+// after.
+internal spec fn Bike.has_shifted(self, before: Bike, watts: Watts, tick: Int) -> Bool {
+  if tick % 50 != 0 { return @gearbox == before.gearbox }
+
+  rpm = @flywheel.rpm()
+  is_resting = watts == 0 or @finish is not none
+  is_unfelt =
+    before.brake.command == before.brake.limit or before.brake.command > @brake.applied + 1000
+  @gearbox.has_looked(before.gearbox, rpm, is_resting, is_unfelt)
 }
 
 // What riding `stride` does, in the tick that follows `ticks` whole ones. A finish is the part of

@@ -59,6 +59,8 @@ internal fn is_time_to_look(ticks: Ticks) -> Bool { (ticks + 1) % ticks_between_
 // One look by the automatic. It shifts toward the chosen cadence, unless the rpm is already on its
 // way back there.
 internal fn Gearbox.look(edit self, rpm: Size, brake: Brake, is_driving: Bool) {
+  claim @has_looked(old self, rpm, not is_driving, not brake.is_ready_for_more())
+
   if is_driving and @chosen_cadence is some(cadence) {
     gears = min((rpm - cadence).abs() / rpm_per_gear, max_gears_per_look)
     if rpm < cadence and rpm <= @earlier_rpm { @move_by(-gears) }
@@ -98,4 +100,39 @@ pub spec fn gear_after(choice: Shift, gear: Gear) -> Gear {
 
 pub spec fn cadence_after(choice: Shift) -> Cadence? {
   if choice is :automatic(cadence) { cadence } else { none }
+}
+
+// What one look does. `is_unfelt` says that the rider couldn't feel a harder gear yet.
+internal spec fn Gearbox.has_looked(
+  self,
+  before: Gearbox,
+  rpm: Int,
+  is_resting: Bool,
+  is_unfelt: Bool,
+) -> Bool {
+  opaque
+  if @earlier_rpm != rpm or @chosen_cadence != before.chosen_cadence { return false }
+
+  cadence = before.chosen_cadence else return @gear == before.gear
+  if is_resting { return @gear == before.gear }
+
+  if rpm < cadence {
+    gears = if rpm > before.earlier_rpm { 0 } else { min((cadence - rpm) / 7, 3) }
+    return @gear == max(before.gear - gears, 1)
+  }
+
+  gears = if rpm < before.earlier_rpm or is_unfelt { 0 } else { min((rpm - cadence) / 7, 3) }
+  @gear == min(before.gear + gears, 21)
+}
+
+// The harms, from the saddle: a harder gear that feels lighter, or a gear that makes an easier road
+// feel heavier.
+pub proof fn harder_gear_is_never_lighter(
+  light: RoadTorque,
+  heavy: RoadTorque,
+  easy: Gear,
+  hard: Gear,
+) {
+  require light <= heavy, easy <= hard
+  claim in_gear(light, easy) <= in_gear(heavy, hard)
 }

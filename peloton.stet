@@ -90,6 +90,10 @@ pub fn Race.new(take course: Course, riders: [Rider]) -> Race fails RaceError {
   }
 
   claim if succeeds {
+    every rpm in result.earlier_rpms() { rpm == 0 }
+  }
+
+  claim if succeeds {
     result.course == course and result.ticks == 0 and every bike in result.reports() {
       bike.position == 0
         and bike.finish is none
@@ -183,6 +187,11 @@ pub fn Race.tick(edit self, efforts: [Watts], edit reports: [Report]) fails Race
         and bike.brake_applied
           == motor_after(before[number].brake_applied, before[number].brake_command)
     }
+  }
+
+  // A gear changes only as the automatic's rules say. proved.stet shows what that means to a rider.
+  claim if succeeds {
+    every number, was in old @bikes { @bikes[number].has_shifted(was, efforts[number], @ticks) }
   }
 
   // One rider is placed above another exactly when they're ahead, whatever their bike numbers.
@@ -282,6 +291,7 @@ pub fn Race.set_brake_limit(edit self, number: Int, limit: Torque) fails RaceErr
 
   // Nothing else that's reported changes, so a finish stays and the motor doesn't jump.
   claim @course == old @course and @ticks == old @ticks and @handicaps() == (old self).handicaps()
+  claim @earlier_rpms() == (old self).earlier_rpms()
   claim every each, was in (old self).reports() {
     @reports()[each]
       == if each == number {
@@ -308,6 +318,7 @@ pub fn Race.shift(edit self, number: Int, choice: Shift) fails RaceError {
   // Nothing else that's reported changes, not even the command.
   claim @course == old @course and @ticks == old @ticks
   claim @limits() == (old self).limits() and @handicaps() == (old self).handicaps()
+  claim @earlier_rpms() == (old self).earlier_rpms()
   claim every each, was in (old self).reports() {
     @reports()[each]
       == if each == number {
@@ -350,3 +361,6 @@ pub fn Race.is_over(self) -> Bool {
 pub spec fn Race.limits(self) -> [Torque] { @bikes.map(bike => bike.brake.limit) }
 
 pub spec fn Race.handicaps(self) -> [Handicap] { @bikes.map(bike => bike.handicap) }
+
+// Each bike's rpm in the last 50th tick, which the automatic compares its next with.
+pub spec fn Race.earlier_rpms(self) -> [Size] { @bikes.map(bike => bike.gearbox.earlier_rpm) }

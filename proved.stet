@@ -77,6 +77,65 @@ pub fn motor_keeps_to_the_limit(
   race.reports()[number].brake_applied <= riders[number].brake_limit
 }
 
+// A tick changes a gear only for a rider who has chosen a cadence, and only toward it, by three
+// gears at most in every 50th tick. It never turns the automatic on or off.
+pub fn shifts_go_toward_the_cadence(edit race: Race, efforts: [Watts], number: Size) -> Report {
+  proved require efforts.size == race.bikes.size and number < race.bikes.size
+
+  spec before = (old race).reports()[number]
+  claim succeeds and result.chosen_cadence == before.chosen_cadence
+  claim if succeeds and result.gear != before.gear {
+    before.chosen_cadence is some(cadence)
+      and race.ticks % 50 == 0
+      and (result.gear - before.gear).abs() <= 3
+      and if result.gear > before.gear { result.rpm > cadence } else { result.rpm < cadence }
+  }
+
+  var reports = race.reports()
+  race.tick(efforts, edit reports)
+  reports[number]
+}
+
+// From any point of a race, makes any calls but a rider's own shifts by hand. Their gear stays put
+// unless they have chosen a cadence, and then it moves by three at most in half a second, however
+// often they choose another.
+pub fn gears_do_not_wander(edit race: Race, calls: [Call], number: Size) {
+  proved require number < race.bikes.size
+  proved require every call in calls {
+    if call is :shift(bike, choice) { bike != number or choice is :automatic(_) }
+  }
+
+  spec before = (old race).reports()[number]
+  claim race.bikes.size == (old race).bikes.size
+  claim if race.reports()[number].chosen_cadence is none {
+    race.reports()[number].gear == before.gear
+  }
+
+  claim if race.elapsed() - (old race).elapsed() <= 500ms {
+    (race.reports()[number].gear - before.gear).abs() <= 3
+  }
+
+  var reports = race.reports()
+  for call in calls {
+    invariant race.bikes.size == (old race).bikes.size and race.ticks >= (old race).ticks
+    invariant race.reports()[number].chosen_cadence is not none
+      or race.reports()[number].gear == before.gear
+    invariant (race.reports()[number].gear - before.gear).abs()
+      <= 3 * (race.ticks / 50 - (old race).ticks / 50)
+
+    match call {
+      :set_brake_limit(bike, limit) => race.set_brake_limit(bike, limit) catch _ {}
+      :shift(bike, choice) => race.shift(bike, choice) catch _ {}
+      :tick(efforts) => {
+        spec gear = race.reports()[number].gear
+        race.tick(efforts, edit reports) catch _ { continue }
+        prove (race.reports()[number].gear - gear).abs() <= if race.ticks % 50 == 0 { 3 } else { 0 }
+        prove race.ticks / 50 == (race.ticks - 1) / 50 + if race.ticks % 50 == 0 { 1 } else { 0 }
+      }
+    }
+  }
+}
+
 // Nobody rides for free. However the slopes are laid out, a rider who is still racing has pedaled
 // at least the work that it takes to lift them to where they are, and to roll their tires that far.
 pub fn the_road_is_never_free(
