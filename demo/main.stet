@@ -1,23 +1,32 @@
 // A class of twelve races three laps of a hilly circuit. This prints what the room's screen would
 // show as the leader ends each lap, and then the results.
 
-import peloton { Course, Handicap, Race, Report, Rider, Segment, Torque, Watts, meter }
+import peloton {
+  Cadence, Course, Gear, Handicap, Race, Report, Rider, Segment, Torque, Watts, meter,
+}
 
-data Member { name: Str, watts: Watts, handicap: Handicap, brake_limit: Torque }
+data Member {
+  name: Str,
+  watts: Watts,
+  handicap: Handicap,
+  brake_limit: Torque,
+  // For those who leave their gears to the automatic. The rest shift by hand.
+  cadence: Cadence? = none,
+}
 
 const class = [
   Member { name: "Ada", watts: 260, handicap: 1000, brake_limit: 60_000 },
-  Member { name: "Bo", watts: 175, handicap: 1450, brake_limit: 40_000 },
+  Member { name: "Bo", watts: 175, handicap: 1450, brake_limit: 40_000, cadence: 80 },
   Member { name: "Cleo", watts: 230, handicap: 1100, brake_limit: 60_000 },
   Member { name: "Dev", watts: 310, handicap: 850, brake_limit: 80_000 },
-  Member { name: "Edith", watts: 105, handicap: 2450, brake_limit: 9000 },
+  Member { name: "Edith", watts: 105, handicap: 2450, brake_limit: 9000, cadence: 70 },
   Member { name: "Femi", watts: 245, handicap: 1000, brake_limit: 60_000 },
   Member { name: "Gus", watts: 200, handicap: 1250, brake_limit: 18_000 },
-  Member { name: "Hana", watts: 215, handicap: 1200, brake_limit: 50_000 },
-  Member { name: "Ivo", watts: 150, handicap: 1600, brake_limit: 30_000 },
+  Member { name: "Hana", watts: 215, handicap: 1200, brake_limit: 50_000, cadence: 90 },
+  Member { name: "Ivo", watts: 150, handicap: 1600, brake_limit: 30_000, cadence: 75 },
   Member { name: "Jun", watts: 280, handicap: 900, brake_limit: 70_000 },
   Member { name: "Kit", watts: 190, handicap: 1350, brake_limit: 45_000 },
-  Member { name: "Lena", watts: 225, handicap: 1000, brake_limit: 50_000 },
+  Member { name: "Lena", watts: 225, handicap: 1000, brake_limit: 50_000, cadence: 85 },
 ]
 
 // The flat, a climb, the way down, and a drag up to the line.
@@ -36,14 +45,31 @@ fn effort(member: Member, bike: Report, course: Course) -> Watts {
   member.watts * (1000 + 3 * bike.grade - bike.shelter / 4) / 1000
 }
 
+// A real room would read this from the shifters. These riders pick a gear for each slope.
+table gear_for(grade: Int) -> Gear {
+  ..0  => 19
+  0    => 15
+  else => 11
+}
+
 fn main() {
   course = Course.new(circuit, laps: 3)
-  riders = class.map(member => Rider { brake_limit: member.brake_limit, handicap: member.handicap })
+  riders = class.map(member => Rider {
+    brake_limit: member.brake_limit,
+    handicap: member.handicap,
+    chosen_cadence: member.cadence,
+  })
+
   var race = Race.new(course, riders)
   var reports = race.reports(), efforts = List.filled(class.size, Watts(0)), laps_shown = 0
 
   while not race.is_over() {
-    for number, member in class { efforts[number] = effort(member, reports[number], course) }
+    for number, member in class {
+      bike = reports[number]
+      efforts[number] = effort(member, bike, course)
+      if member.cadence is none { race.shift(number, :to_gear(gear_for(bike.grade))) }
+    }
+
     race.tick(efforts, edit reports)  // A real room would now send each brake_command to its bike.
 
     leader = reports[race.order()[0]]
@@ -59,13 +85,17 @@ fn main() {
 fn print_screen(race: Race, reports: [Report]) {
   leader = reports[race.order()[0]]
   Console.print("Lap {leader.laps.completed}, {clock(leader.laps.total)}")
-  Console.print(row("", ["behind", "km/h", "shelter", "rpm", "brake N m", "limit"]))
+  Console.print(row("", [
+    "behind", "km/h", "shelter", "gear", "automatic", "rpm", "brake N m", "limit",
+  ]))
   for number in race.order() {
     bike = reports[number]
     Console.print(row(label(number, bike), [
       "{tenths(leader.position - bike.position, meter)} m",
       tenths(bike.speed * 36, 10_000),
       "{bike.shelter / 10}%",
+      "{bike.gear}",
+      if bike.chosen_cadence is some(cadence) { "{cadence} rpm" } else { "off" },
       "{bike.rpm}",
       tenths(bike.brake_command, 1000),
       tenths(class[number].brake_limit, 1000),
