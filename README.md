@@ -1,5 +1,5 @@
 # peloton
-Joins a room of simulated exercise bikes into one race. You supply a course and each rider's watts. Every 10 ms tick steps their flywheels, their slow brake motors and their virtual positions, and returns brake commands, positions, places and lap times. Hills tighten the brake, and sitting behind other riders eases it. Above 100 rpm a least load holds the pedals back.
+Joins a room of simulated exercise bikes into one race. You supply a course and each rider's watts. Every 10 ms tick steps their flywheels, their slow brake motors and their virtual positions, and returns brake commands, positions, places and lap times. Hills tighten the brake, and sitting behind other riders eases it. Each bike has 21 gears, which are shifted by hand or by an automatic. Above 100 rpm a least load holds the pedals back.
 
 It reads no clock or device, and keeps all of its state in integers, so the same efforts always give the same race. A tick for a dozen bikes takes about a microsecond. A dozen is the usual size, and no limit, but a tick's work can grow with the square of the number of riders. So thousands of riders can overrun a tick: 4,000 who are level take more than its 10 ms.
 
@@ -11,7 +11,10 @@ import gym/peloton { Course, Race, Rider, Segment, Watts }
 
 fn main() {
   lap = [Segment { meters: 400, grade: 0 }, Segment { meters: 100, grade: 60 }]
-  riders = [Rider { brake_limit: 60_000 }, Rider { brake_limit: 15_000, handicap: 1500 }]
+  riders = [
+    Rider { brake_limit: 60_000, gear: 15 },
+    Rider { brake_limit: 15_000, handicap: 1500, chosen_cadence: 80 },  // On the automatic.
+  ]
   var race = Race.new(Course.new(lap, laps: 2), riders)
 
   var reports = race.reports()  // Made once, and filled in by each tick.
@@ -30,7 +33,7 @@ fn main() {
 }
 ```
 
-demo/main.stet races a class of twelve. Build it with `stet build demo/main.stet -o tmp/demo`, and run tmp/demo.
+demo/main.stet races a class of twelve, five of them on the automatic. Build it with `stet build demo/main.stet -o tmp/demo`, and run tmp/demo.
 
 | Call | What it does |
 |-|-|
@@ -39,16 +42,19 @@ demo/main.stet races a class of twelve. Build it with `stet build demo/main.stet
 | `race.reports()` | Makes a list with a `Report` for each bike. |
 | `race.tick(efforts, edit reports)` | Runs one tick, and fills in the reports. It fails, and changes nothing, unless both lists have one item for each bike. |
 | `race.set_brake_limit(number, limit)` | Changes a rider's limit mid-race. A lower one cuts the command at once, and a higher one lets the least load through at once. It fails if there's no such bike. |
+| `race.shift(number, choice)` | Changes a rider's gear, or turns their automatic on. See Gears, below. It fails if there's no such bike. |
 | `race.order()` | Lists the bike numbers, from the leader back. |
 | `race.elapsed()`, `race.is_over()` | Say how long the race has run, and whether everyone has finished. |
 
-A `Report` has `brake_command`, `brake_applied` (where the motor has got to), `rpm`, `position`, `speed`, `grade`, `shelter`, `place`, `laps` and `finish`. `laps` has `completed`, `last`, `best` and `total`, so to keep every lap time, save `last` whenever `completed` goes up. `finish` is the exact tick and fraction, once the rider has finished.
+A `Report` has `brake_command`, `brake_applied` (where the motor has got to), `rpm`, `gear`, `chosen_cadence` (none while the automatic is off), `position`, `speed`, `grade`, `shelter`, `place`, `laps` and `finish`. `laps` has `completed`, `last`, `best` and `total`, so to keep every lap time, save `last` whenever `completed` goes up. `finish` is the exact tick and fraction, once the rider has finished.
 
 | Quantity | Unit | Range |
 |-|-|-|
 | `Watts` | Watts at the pedals | 0 to 3000 |
 | `Torque`, for brakes and limits | Millinewton-meters at the crank. 200 W against 18,000 is 90 rpm | 0 to 100,000 |
 | `Handicap` | Thousandths. At 1250, 200 W races as 250 W | 250 to 4000 |
+| `Gear` | From the easiest to the hardest | 1 to 21 |
+| `Cadence`, for the automatic | Whole rpm | 60 to 95 |
 | `Grade` | Millimeters climbed in a meter of road. 60 is 6% | -1000 to 1000 |
 | A `Segment`'s `meters` | Whole meters | 1 or more |
 | `Shelter` | Thousandths of the air drag that's taken away | 0 to 400 |
@@ -57,11 +63,35 @@ A `Report` has `brake_command`, `brake_applied` (where the motor has got to), `r
 
 Passing a number that's out of its range panics, so convert one from a sensor or a form with `Watts.of(reading)` and the like, which return none for it. Leave out any segment that rounds to 0 m.
 
+## Gears
+A gear scales what the road asks of the brake, so an easier one lets a rider spin up a climb. At 150 W on 6%, gear 13 is 48 rpm and gear 7 is 83. It's no faster, since watts move the virtual bike.
+
+| Gear | 1 | 2 | 3 | 4 | 5 | 6 | 7 | 8 | 9 | 10 | 11 | 12 | **13** | 14 | 15 | 16 | 17 | 18 | 19 | 20 | 21 |
+|-|-|-|-|-|-|-|-|-|-|-|-|-|-|-|-|-|-|-|-|-|-|
+| % | 25 | 28 | 32 | 36 | 40 | 45 | 50 | 56 | 63 | 71 | 80 | 90 | **100** | 112 | 125 | 140 | 160 | 180 | 200 | 225 | 250 |
+
+A `Rider` lines up in their `gear`, which is 13 by default. Giving them a `chosen_cadence` turns the automatic on. You can change either at any time, even after the finish:
+
+| Call | The gear | The automatic |
+|-|-|-|
+| `race.shift(number, :to_gear(7))` | Goes to that one | Off |
+| `race.shift(number, :harder)`, or `:easier` | Moves by one, or stays if it's at that end | Off |
+| `race.shift(number, :automatic(85))` | Stays for now | On, for that cadence |
+
+A fresh `race.reports()` shows the choice at once. The command changes at the next tick.
+
+**The automatic** looks in every 50th tick of the race, which is twice a second. It goes by the rpm that the tick reports, and that tick's command is in the new gear. It shifts easier for a rider who is below their cadence and harder for one above it, by one gear for each whole 7 rpm, and three at most. So within 6 rpm it does nothing. It also holds back:
+- while the cadence is already coming back, compared with 50 ticks earlier
+- from a harder gear, while the command is at the rider's limit, or more than 1 N m above where the motor has got to
+- for a rider who has finished, or who gave 0 W in that tick
+
+It can't always reach the cadence. A low limit may leave too little to push against. So may a steep descent, where the road asks nothing in any gear. There the automatic climbs to gear 21, and comes back down when the cadence drops.
+
 ## The model
 - **The road.** Everyone races as 80 kg against the slope, the tires and the air. They're driven by their watts times their handicap. A tick that runs onto a new slope pays for each part at its own grade.
 - **Shelter.** A rider who is 2 m ahead takes away 30% of the drag. That fades to nothing at 10 m, and as the two draw level. Several riders' shelter adds up, to at most 40%.
-- **The brake.** The road asks for 8 N m plus its force on a 0.4 m lever, divided by the handicap. That eases off below 40 rpm, and is nothing after the finish. The command is the larger of that and the least load, cut at the rider's limit. The motor follows at 10 N m a second.
-- **The least load.** It's 1 N m for each rpm over 100, by the unrounded cadence, so 115.5 rpm asks for 15.5 N m. A handicap doesn't scale it. It holds on any grade, after the finish and after the race is over, for as long as you tick.
+- **The brake.** The road asks for 8 N m plus its force on a 0.4 m lever, divided by the handicap. That eases off below 40 rpm, and is nothing after the finish. The gear then scales it, rounded down to 0.001 N m. The command is the larger of that and the least load, cut at the rider's limit. The motor follows at 10 N m a second.
+- **The least load.** It's 1 N m for each rpm over 100, by the unrounded cadence, so 115.5 rpm asks for 15.5 N m. Neither a handicap nor a gear scales it. It holds on any grade, after the finish and after the race is over, for as long as you tick.
 - **The flywheel.** It's driven by the rider's real watts, against the brake and its own friction, and that gives the cadence.
 
 The least load doesn't cap the cadence:
@@ -69,13 +99,18 @@ The least load doesn't cap the cadence:
 - **A low limit still lets the pedals spin.** With a limit of 9 N m, 700 W is 238 rpm.
 
 ## What's proved
-These hold for any course, any number of riders and any efforts. The claims about one call are in peloton.stet, and those about a whole race are in proved.stet.
+These hold for any course, any number of riders, any efforts and any gears. The claims about one call are in peloton.stet, and those about a whole race are in proved.stet.
 
 **Brakes**
 - No tick, and no call of `reports()`, gives a brake command above the limit that its rider last chose. `set_brake_limit` doesn't change a list that you already hold, so tick before you send its commands again.
-- Above 100 rpm, before or after the finish, every tick and every call of `reports()` gives a command of at least the least load, or the limit if that's lower. That holds just after a change of limit too.
-- Up to the limit, each tick commands just the larger of the least load and what the road asks for at the rider's grade, speed, shelter and cadence. A finisher gets just the least load. Other things being equal, a steeper road never asks for less, and more shelter never asks for more. The cadence that goes into all this is only tested.
+- Above 100 rpm, before or after the finish, every tick and every call of `reports()` gives a command of at least the least load, or the limit if that's lower. That holds just after a change of limit or gear too.
+- Up to the limit, each tick commands just the larger of the least load and what the road asks for at the rider's grade, speed, shelter and cadence, in the gear that the tick reports. A finisher gets just the least load. Other things being equal, a steeper road or a harder gear never asks for less, and more shelter never asks for more. The cadence that goes into all this is only tested.
 - In each tick the motor moves toward the last command by 0.1 N m, or stops on it. So it's never above the limit of a rider who hasn't changed theirs. If a rider lowers the limit below where the motor is, it backs off at that rate, which can take up to 10 seconds.
+
+**Gears**
+- A rider starts with the gear and the cadence that they lined up with. `shift` does just what its table says, to that bike alone, and changes nothing else that's reported, not even the command.
+- Otherwise a gear changes only in a 50th tick, for a rider who has chosen a cadence, and toward that cadence from the rpm that's reported. The automatic moves it by three gears at most in any half second, however often the rider chooses a new cadence. Only `shift` turns the automatic on or off.
+- In those ticks the automatic shifts exactly as its rules say. That this brings a rider to their cadence is only tested.
 
 **Shelter**
 - A rider's shelter is exactly the model's total, from the riders who are still racing and are ahead by more than nothing and less than 10 m. Nobody else adds to it. Any such rider from 1 m to 6 m ahead gives at least 15%.
@@ -93,7 +128,7 @@ These hold for any course, any number of riders and any efforts. The claims abou
 
 **Fairness**
 - Swapping riders between bikes changes nothing in any rider's reports, at any point of a race. It can change how `order()` lists riders who share a place.
-- Brake limits, and changes to them, alter nothing in anyone's reports but `brake_command`, `brake_applied` and `rpm`, given the same watts. That includes limits of 0, which leave no least load, so the least load changes nobody's position, shelter, place or times.
+- Brake limits, gears, chosen cadences and changes to them alter nothing in anyone's reports but `brake_command`, `brake_applied`, `rpm`, `gear` and `chosen_cadence`, given the same watts. So no gear or shift changes anybody's position, shelter, place or times. That includes limits of 0, which leave no least load, so the least load changes nobody's position, shelter, place or times.
 
 **Running**
 - A tick never allocates or frees memory, and always ends. No index is out of range, and no speed, energy, position or count of laps overflows.
@@ -105,6 +140,7 @@ These hold for any course, any number of riders and any efforts. The claims abou
 
 ## What's only tested
 - The physics: how far a step of the road model goes, and how the flywheel answers the pedals and the brake, which gives `rpm`. Steady speeds and cadences match the textbook formulas, and one more watt is faster for a lone rider over random hills. The constants are typical values, and weren't measured on a real bike.
-- Under steady watts on a steady road the brake settles, and doesn't hunt. Rounding can still make the command flicker by a few thousandths of a newton-meter.
-- Each tick agrees with a plain version (tests/plain.tests) on brakes, cadence, positions, shelter, places and lap times. That's tried on random 10-second classes, on random races over long slopes, and on a 7.5 km race of twelve, with a settled bunch and a brake at its full load.
-- test/hour.stet runs and times an hour's class on a dozen bikes.
+- Under steady watts on a steady road the brake settles, and doesn't hunt. Rounding can still make the command flicker by a few thousandths of a newton-meter, or a few hundredths at a crawl in a hard gear.
+- Under steady watts on a steady road the automatic settles on one gear. With a high limit, that's within 6 rpm of the chosen cadence, unless it has run out of gears.
+- Each tick agrees with a plain version (tests/plain.tests) on brakes, cadence, gears, positions, shelter, places and lap times. That's tried on random 10-second classes, on random races over long slopes, and on a 7.5 km race of twelve, with a settled bunch, a brake at its full load and half of the riders on the automatic.
+- test/hour.stet runs and times an hour's class on a dozen bikes, with and without the automatic.
