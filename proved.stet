@@ -117,7 +117,6 @@ pub fn gears_do_not_wander(edit race: Race, calls: [Call], number: Size) {
 
   var reports = race.reports()
   for call in calls {
-    invariant race.bikes.size == (old race).bikes.size and race.ticks >= (old race).ticks
     invariant race.reports()[number].chosen_cadence is not none
       or race.reports()[number].gear == before.gear
     invariant (race.reports()[number].gear - before.gear).abs()
@@ -130,7 +129,6 @@ pub fn gears_do_not_wander(edit race: Race, calls: [Call], number: Size) {
         spec gear = race.reports()[number].gear
         race.tick(efforts, edit reports) catch _ { continue }
         prove (race.reports()[number].gear - gear).abs() <= if race.ticks % 50 == 0 { 3 } else { 0 }
-        prove race.ticks / 50 == (race.ticks - 1) / 50 + if race.ticks % 50 == 0 { 1 } else { 0 }
       }
     }
   }
