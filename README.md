@@ -85,7 +85,7 @@ A fresh `race.reports()` shows the choice at once. The command changes at the ne
 - from a harder gear, while the command is at the rider's limit, or more than 1 N m above where the motor has got to
 - for a rider who has finished, or who gave 0 W in that tick
 
-It can't always reach the cadence. A low limit may leave too little to push against. So may a steep descent, where the road asks nothing in any gear. There the automatic climbs to gear 21, and comes back down when the cadence drops.
+It can't always reach the cadence. A low limit may leave too little to push against. So may a steep descent, where the road asks nothing in any gear. There the automatic can climb to gear 21, and it comes back down only when the rider falls below their cadence.
 
 ## The model
 - **The road.** Everyone races as 80 kg against the slope, the tires and the air. They're driven by their watts times their handicap. A tick that runs onto a new slope pays for each part at its own grade.
@@ -141,6 +141,6 @@ These hold for any course, any number of riders, any efforts and any gears. The 
 ## What's only tested
 - The physics: how far a step of the road model goes, and how the flywheel answers the pedals and the brake, which gives `rpm`. Steady speeds and cadences match the textbook formulas, and one more watt is faster for a lone rider over random hills. The constants are typical values, and weren't measured on a real bike.
 - Under steady watts on a steady road the brake settles, and doesn't hunt. Rounding can still make the command flicker by a few thousandths of a newton-meter, or a few hundredths at a crawl in a hard gear.
-- Under steady watts on a steady road the automatic settles on one gear. With a high limit, that's within 6 rpm of the chosen cadence, unless it has run out of gears.
+- Under steady watts on a steady road the automatic settles on one gear. The rider is then within 6 rpm of their cadence, unless the gears have run out or their limit is in the way.
 - Each tick agrees with a plain version (tests/plain.tests) on brakes, cadence, gears, positions, shelter, places and lap times. That's tried on random 10-second classes, on random races over long slopes, and on a 7.5 km race of twelve, with a settled bunch, a brake at its full load and half of the riders on the automatic.
 - test/hour.stet runs and times an hour's class on a dozen bikes, with and without the automatic.
