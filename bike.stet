@@ -160,7 +160,7 @@ internal fn Bike.shift(edit self, choice: Shift) { @gearbox.shift(choice) }
 
 internal fn Bike.is_ahead_of(self, other: Bike) -> Bool {
   claim result == (@standing() > other.standing())
-  claim result == leads(@position, @finish, other.position, other.finish)
+  claim result == leads(@spot(), other.spot())
 
   match (@finish, other.finish) {
     (none, none) => @position > other.position
@@ -224,16 +224,11 @@ pub spec fn has_timed(
 
 // Whether one rider is ahead of another. Finishers come first, by the exact moment that they
 // crossed the line, and then the rest by how far they've ridden.
-pub spec fn leads(
-  position: Int,
-  finish: Crossing?,
-  other_position: Int,
-  other_finish: Crossing?,
-) -> Bool {
-  if finish is some(mine) {
-    if other_finish is some(theirs) { is_earlier(mine, theirs) } else { true }
+pub spec fn leads(one: Spot, other: Spot) -> Bool {
+  if one.finish is some(mine) {
+    if other.finish is some(theirs) { is_earlier(mine, theirs) } else { true }
   } else {
-    other_finish is none and position > other_position
+    other.finish is none and one.position > other.position
   }
 }
 
@@ -377,7 +372,7 @@ internal spec fn Bike.standing(self) -> Int {
 }
 
 internal proof fn standing_is_the_lead(a: Bike, b: Bike) {
-  claim (a.standing() > b.standing()) == leads(a.position, a.finish, b.position, b.finish)
+  claim (a.standing() > b.standing()) == leads(a.spot(), b.spot())
 
   prove a.is_ahead_of(b) == (a.standing() > b.standing())
 }

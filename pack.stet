@@ -6,7 +6,6 @@ import ./bike { Bike, Spot, leads, spots, standing_is_the_lead }
 import ./reordering { lists_everyone, reordering_keeps_items }
 import ./road { Shelter, max_shelter }
 import ./slipstream { shelter_at, shelter_range, slipstream }
-import ./timing { Crossing }
 
 internal type Pack {
   // Bike numbers, from the leader back.
@@ -111,9 +110,7 @@ fn assign_places(edit places: [Int], order: [Size], bikes: [Bike]) {
   }
 
   prove every a in bikes {
-    every b in bikes {
-      (a.standing() > b.standing()) == leads(a.position, a.finish, b.position, b.finish)
-    }
+    every b in bikes { (a.standing() > b.standing()) == leads(a.spot(), b.spot()) }
   } by {
     standing_is_the_lead(a, b)
   }
@@ -153,26 +150,24 @@ internal spec fn Pack.describes(self, field: [Spot]) -> Bool {
 }
 
 internal spec fn place_among(spot: Spot, field: [Spot]) -> Int {
-  1 + field.count(other => leads(other.position, other.finish, spot.position, spot.finish))
+  1 + field.count(other => leads(other, spot))
 }
 
 internal spec fn shelter_among(spot: Spot, field: [Spot]) -> Int {
-  min(400, field.sum(other => shelter_from(other.position, other.finish, spot.position)))
+  min(400, field.sum(other => shelter_from(other, spot.position)))
 }
 
 // What one rider gives to whoever is at `follower`. A finisher has left the road.
-pub spec fn shelter_from(position: Int, finish: Crossing?, follower: Int) -> Int {
+pub spec fn shelter_from(giver: Spot, follower: Int) -> Int {
   claim result >= 0
 
-  if finish is none { shelter_at(position - follower) } else { 0 }
+  if giver.finish is none { shelter_at(giver.position - follower) } else { 0 }
 }
 
 spec fn total_shelter(numbers: [Size], follower: Bike, bikes: [Bike]) -> Int {
   require every number in numbers { number < bikes.size }
 
-  numbers.sum(
-    number => shelter_from(bikes[number].position, bikes[number].finish, follower.position)
-  )
+  numbers.sum(number => shelter_from(bikes[number].spot(), follower.position))
 }
 
 spec fn is_in_order(order: [Size], bikes: [Bike]) -> Bool {
@@ -190,8 +185,7 @@ spec fn finishers_are_in_front(bikes: [Bike]) -> Bool {
 internal spec fn are_fair(places: [Int], bikes: [Bike]) -> Bool {
   places.size == bikes.size and every a in 0..bikes.size {
     every b in 0..bikes.size {
-      (places[a] < places[b])
-        == leads(bikes[a].position, bikes[a].finish, bikes[b].position, bikes[b].finish)
+      (places[a] < places[b]) == leads(bikes[a].spot(), bikes[b].spot())
     }
   }
 }

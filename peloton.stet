@@ -132,14 +132,12 @@ pub fn Race.reports(self) -> List<Report> {
 
   // A place is one more than the number of riders who are ahead.
   claim every bike in result {
-    bike.place
-      == 1 + result.count(other => leads(other.position, other.finish, bike.position, bike.finish))
+    bike.place == 1 + result.count(other => leads(other.spot(), bike.spot()))
   }
 
   // Shelter is the total from the riders who are racing close ahead, up to 40%, and no others.
   claim every bike in result {
-    bike.shelter
-      == min(400, result.sum(other => shelter_from(other.position, other.finish, bike.position)))
+    bike.shelter == min(400, result.sum(other => shelter_from(other.spot(), bike.position)))
   }
 
   // Every lap that's been ridden is counted, and the last one ends at the finishing time.
@@ -197,9 +195,7 @@ pub fn Race.tick(edit self, efforts: [Watts], edit reports: [Report]) fails Race
   // One rider is placed above another exactly when they're ahead, whatever their bike numbers.
   claim if succeeds {
     every a in reports {
-      every b in reports {
-        (a.place < b.place) == leads(a.position, a.finish, b.position, b.finish)
-      }
+      every b in reports { (a.place < b.place) == leads(a.spot(), b.spot()) }
     }
   }
 

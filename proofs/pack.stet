@@ -33,8 +33,7 @@ proof fn place_is_by_standing(bikes: [Bike], number: Size) {
     == 1 + bikes.count(other => other.standing() > me.standing())
 
   prove every other in bikes {
-    (other.standing() > me.standing())
-      == leads(other.position, other.finish, me.position, me.finish)
+    (other.standing() > me.standing()) == leads(other.spot(), me.spot())
   } by {
     standing_is_the_lead(other, me)
   }
@@ -51,12 +50,10 @@ proof fn only_earlier_ranks_shelter(order: [Size], bikes: [Bike], rank: Int) {
 
   spec sorted = order.map(number => bikes[number])
   reordering_keeps_items(bikes, order)
-  permutation_sum(sorted, bikes, other => shelter_from(other.position, other.finish, me.position))
+  permutation_sum(sorted, bikes, other => shelter_from(other.spot(), me.position))
   prove total_shelter(order, me, bikes)
-    == bikes.sum(other => shelter_from(other.position, other.finish, me.position))
-  prove every i in rank..order.size {
-    shelter_from(bikes[order[i]].position, bikes[order[i]].finish, me.position) == 0
-  }
+    == bikes.sum(other => shelter_from(other.spot(), me.position))
+  prove every i in rank..order.size { shelter_from(bikes[order[i]].spot(), me.position) == 0 }
 
   prove total_shelter(order, me, bikes) == total_shelter(order[..rank], me, bikes)
 }
@@ -69,7 +66,7 @@ proof fn shelter_of_nearest(ahead: [Size], rank: Int, follower: Bike, bikes: [Bi
   spec so_far = total_shelter(ahead[rank..], follower, bikes)
   claim so_far
     == total_shelter(ahead[rank + 1..], follower, bikes)
-      + shelter_from(other.position, other.finish, follower.position)
+      + shelter_from(other.spot(), follower.position)
   claim total_shelter(ahead, follower, bikes) >= so_far
   claim if other.finish is not none or other.position - follower.position >= shelter_range {
     total_shelter(ahead, follower, bikes) == total_shelter(ahead[rank + 1..], follower, bikes)
