@@ -29,7 +29,7 @@ pub data Report {
   chosen_cadence: Cadence?,
   // From the start, over all laps. It stops at the finish line.
   position: Distance,
-  // In millimeters a second, and 0 after the finish.
+  // In millimeters a second, and 0 once the rider has finished or withdrawn.
   speed: Int,
   grade: Grade,
   shelter: Shelter,
@@ -37,6 +37,8 @@ pub data Report {
   place: Int,
   laps: Laps,
   finish: Crossing?,
+  // It's never true of a finisher.
+  has_withdrawn: Bool,
 }
 
 internal type Bike {
@@ -50,6 +52,7 @@ internal type Bike {
   next_line: Int,
   laps: Laps,
   internal readonly finish: Crossing? = none,
+  internal readonly has_withdrawn: Bool = false,
 }
 
 internal fn Bike.at_start(rider: Rider, course: Course) -> Bike {
@@ -64,6 +67,8 @@ internal fn Bike.at_start(rider: Rider, course: Course) -> Bike {
     next_line: course.lap_length,
   }
 }
+
+internal fn Bike.is_racing(self) -> Bool { @finish is none and not @has_withdrawn }
 
 // Steps the stationary bike, whose motor is following the last command.
 internal fn Bike.pedal(edit self, watts: Watts) {
@@ -89,7 +94,7 @@ internal fn Bike.ride(edit self, watts: Watts, shelter: Shelter, course: Course,
   spec stride = (old self).stride(watts, shelter, course)
   claim has_ridden((old self).spot(), @spot(), stride, ticks, course)
   claim if @finish is none { @motion.step == @position - old @position }
-  claim if @finish is none {
+  claim if @is_racing() {
     @motion == (old @motion).advanced(
       work(watts, @handicap),
       course.ahead(old @cursor, old @position),
@@ -100,9 +105,10 @@ internal fn Bike.ride(edit self, watts: Watts, shelter: Shelter, course: Course,
   claim @has_paid_for_the_road(old self, watts, shelter, course)
   claim has_timed(old @laps, @laps, old @position, stride, ticks, course)
   claim @handicap == old @handicap and @brake == old @brake and @flywheel == old @flywheel
-  claim @gearbox == old @gearbox
+  claim @gearbox == old @gearbox and @has_withdrawn == old @has_withdrawn
+  claim if @has_withdrawn { self == old self }
 
-  if @finish is not none { return }
+  if not @is_racing() { return }
 
   @motion.advance(work(watts, @handicap), course.ahead(@cursor, @position), shelter)
   step = @motion.step
@@ -137,16 +143,16 @@ internal fn Bike.run_automatic(edit self, watts: Watts, ticks: Ticks) {
   claim self == Bike { ..old self, gearbox: @gearbox }
 
   if not is_time_to_look(ticks) { return }
-  @gearbox.look(@flywheel.rpm(), @brake, is_driving: watts > 0 and @finish is none)
+  @gearbox.look(@flywheel.rpm(), @brake, is_driving: watts > 0 and @is_racing())
 }
 
 // Commands the brake for the road where the rider now is, in their gear, or for the least load if
-// that's more. The road asks nothing after the finish.
+// that's more. The road asks nothing of a rider who has finished or withdrawn.
 internal fn Bike.feel_road(edit self, shelter: Shelter) {
   claim @brake.command == min(max(@road_torque(shelter), @least_torque()), @brake.limit)
 
   force = resistance(@motion.step, @cursor.grade, shelter)
-  road = if @finish is none { road_feel(force, @handicap, @flywheel.turn) } else { 0 }
+  road = if @is_racing() { road_feel(force, @handicap, @flywheel.turn) } else { 0 }
   @brake.request(max(in_gear(road, @gearbox.gear), least_load(@flywheel.turn)))
 }
 
@@ -158,10 +164,18 @@ internal fn Bike.set_brake_limit(edit self, limit: Torque) {
 
 internal fn Bike.shift(edit self, choice: Shift) { @gearbox.shift(choice) }
 
+// Stops the virtual bike for good. The road's load comes off the brake, but the least load doesn't.
+internal fn Bike.withdraw(edit self) {
+  @has_withdrawn = true
+  @motion = Motion.at_rest()
+  @brake.request(least_load(@flywheel.turn))
+}
+
 internal fn Bike.is_ahead_of(self, other: Bike) -> Bool {
   claim result == (@standing() > other.standing())
   claim result == leads(@spot(), other.spot())
 
+  if @has_withdrawn != other.has_withdrawn { return other.has_withdrawn }
   match (@finish, other.finish) {
     (none, none) => @position > other.position
     (some(mine), some(theirs)) => mine.is_before(theirs)
@@ -184,15 +198,18 @@ internal fn Bike.report(self, place: Int, shelter: Shelter) -> Report {
     place,
     laps: @laps,
     finish: @finish,
+    has_withdrawn: @has_withdrawn,
   }
 }
 
 // A finisher rests on the line. Anyone else is short of it, and within a lap of their next line.
-// Every line that they've passed has been counted, and their cursor is on the right slope.
+// Every line that they've passed has been counted, and their cursor is on the right slope. A rider
+// who has withdrawn is at rest, and hasn't finished.
 internal spec fn Bike.is_on(self, course: Course) -> Bool {
   @laps.completed >= 0
     and @next_line == (@laps.completed + 1) * course.lap_length
     and 0 < @next_line - @position <= course.lap_length
+    and (not @has_withdrawn or (@finish is none and @motion == Motion.at_rest()))
     and if @finish is some(crossing) {
       @position == course.length and @motion.step == 0 and @laps.total == crossing.time()
     } else {
@@ -223,8 +240,12 @@ pub spec fn has_timed(
 }
 
 // Whether one rider is ahead of another. Finishers come first, by the exact moment that they
-// crossed the line, and then the rest by how far they've ridden.
+// crossed the line, and then the rest by how far they've ridden. But those who have withdrawn come
+// after all who haven't.
 pub spec fn leads(one: Spot, other: Spot) -> Bool {
+  if one.has_withdrawn and not other.has_withdrawn { return false }
+  if other.has_withdrawn and not one.has_withdrawn { return true }
+
   if one.finish is some(mine) {
     if other.finish is some(theirs) { is_earlier(mine, theirs) } else { true }
   } else {
@@ -233,13 +254,19 @@ pub spec fn leads(one: Spot, other: Spot) -> Bool {
 }
 
 // Where a rider is in the race, which is all that matters about them to anyone else.
-pub data Spot { position: Distance, finish: Crossing? }
+pub data Spot { position: Distance, finish: Crossing?, has_withdrawn: Bool }
+
+pub spec fn Spot.is_racing(self) -> Bool { @finish is none and not @has_withdrawn }
 
 internal spec fn spots(bikes: [Bike]) -> [Spot] { bikes.map(bike => bike.spot()) }
 
-internal spec fn Bike.spot(self) -> Spot { Spot { position: @position, finish: @finish } }
+internal spec fn Bike.spot(self) -> Spot {
+  Spot { position: @position, finish: @finish, has_withdrawn: @has_withdrawn }
+}
 
-pub spec fn Report.spot(self) -> Spot { Spot { position: @position, finish: @finish } }
+pub spec fn Report.spot(self) -> Spot {
+  Spot { position: @position, finish: @finish, has_withdrawn: @has_withdrawn }
+}
 
 // What `pedal`, `ride` and `run_automatic` leave, for claims, which can't edit.
 internal spec fn Bike.moved(
@@ -280,6 +307,13 @@ internal spec fn Bike.shifted(self, choice: Shift) -> Bike {
   bike
 }
 
+// What withdrawing leaves. It does nothing to a rider who is no longer racing.
+internal spec fn Bike.withdrawn(self) -> Bike {
+  var bike = self
+  if @is_racing() { bike.withdraw() }
+  bike
+}
+
 // The same rider in the same state on the road, whatever their brake, flywheel and gears are doing.
 internal spec fn Bike.races_like(self, other: Bike) -> Bool {
   self == Bike { ..other, brake: @brake, flywheel: @flywheel, gearbox: @gearbox }
@@ -299,7 +333,7 @@ internal proof fn pedals_do_not_move_the_bike(
 
 // What the road asks of the brake in the rider's gear, before their limit.
 internal spec fn Bike.road_torque(self, shelter: Shelter) -> Int {
-  if @finish is not none { return 0 }
+  if not @spot().is_racing() { return 0 }
   force = force_at(@motion.step, @cursor.grade, shelter)
   geared(torque_for(force, @handicap, @flywheel.turn), @gearbox.gear)
 }
@@ -310,9 +344,9 @@ internal spec fn Bike.least_torque(self) -> Int { least_load_at(@flywheel.turn) 
 // How far these watts take the rider in the next tick, even if that's past the finish.
 internal spec fn Bike.stride(self, watts: Watts, shelter: Shelter, course: Course) -> Int {
   require @is_on(course)
-  claim if @finish is none { result >= min(watts, 1) }
+  claim if @spot().is_racing() { result >= min(watts, 1) }
 
-  if @finish is not none { return 0 }
+  if not @spot().is_racing() { return 0 }
   @motion.advanced(work(watts, @handicap), course.ahead(@cursor, @position), shelter).step
 }
 
@@ -328,7 +362,7 @@ internal spec fn Bike.has_paid_for_the_road(
   pedaled = work(watts, before.handicap)
   distance = @position - before.position
   height = course.height_at(@position) - course.height_at(before.position)
-  @finish is not none
+  not @spot().is_racing()
     or @motion.energy
       == before.motion.energy
         + pedaled
@@ -343,16 +377,18 @@ internal spec fn Bike.has_shifted(self, before: Bike, watts: Watts, tick: Int) -
   if tick % 50 != 0 { return @gearbox == before.gearbox }
 
   rpm = @flywheel.rpm()
-  is_resting = watts == 0 or @finish is not none
+  is_resting = watts == 0 or not @spot().is_racing()
   is_unfelt =
     before.brake.command == before.brake.limit or before.brake.command > @brake.applied + 1000
   @gearbox.has_looked(before.gearbox, rpm, is_resting, is_unfelt)
 }
 
 // What riding `stride` does, in the tick that follows `ticks` whole ones. A finish is the part of
-// that stride that it took to reach the line, and once it's recorded it stays.
+// that stride that it took to reach the line, and once it's recorded it stays. Riding never
+// withdraws a rider, or moves one who has withdrawn.
 pub spec fn has_ridden(before: Spot, after: Spot, stride: Int, ticks: Int, course: Course) -> Bool {
-  if before.finish is not none { return after == before }
+  if not before.is_racing() { return after == before }
+  if after.has_withdrawn { return false }
 
   to_go = course.length - before.position
   if stride < to_go {
@@ -366,9 +402,11 @@ pub spec fn has_ridden(before: Spot, after: Spot, stride: Int, ticks: Int, cours
     and crossing.step == stride
 }
 
-// A number that's larger for a rider who is farther ahead. Any finisher's is above any position.
+// A number that's larger for a rider who is farther ahead. Any finisher's is above any position,
+// and any withdrawn rider's is below 0.
 internal spec fn Bike.standing(self) -> Int {
-  if @finish is some(crossing) { (1 << 100) - moment(crossing) } else { @position }
+  progress = if @finish is some(crossing) { (1 << 100) - moment(crossing) } else { @position }
+  if @has_withdrawn { progress - (1 << 101) } else { progress }
 }
 
 internal proof fn standing_is_the_lead(a: Bike, b: Bike) {

@@ -40,7 +40,12 @@ internal fn Pack.update(edit self, bikes: [Bike]) {
 
   sort(edit @order, bikes)
   assign_places(edit @places, @order, bikes)
+
+  // Those who have withdrawn give no shelter. They're listed last, so the others ahead of a rider
+  // are always the first few in the order.
+  var ahead = 0
   for rank, number in @order {
+    invariant 0 <= ahead <= rank and withdrawals_begin_at(ahead, @order[..rank], bikes)
     invariant every done in @order[..rank] {
       @shelters[done] == 0 or is_following(bikes[done], bikes)
     }
@@ -49,8 +54,9 @@ internal fn Pack.update(edit self, bikes: [Bike]) {
       @shelters[done] == shelter_among(spots(bikes)[done], spots(bikes))
     }
 
-    proof only_earlier_ranks_shelter(@order, bikes, rank)
-    @shelters[number] = shelter_behind(@order[..rank], bikes[number], bikes)
+    proof only_earlier_ranks_shelter(@order, bikes, rank, ahead)
+    @shelters[number] = shelter_behind(@order[..ahead], bikes[number], bikes)
+    if not bikes[number].has_withdrawn { ahead += 1 }
   }
 }
 
@@ -119,6 +125,7 @@ fn assign_places(edit places: [Int], order: [Size], bikes: [Bike]) {
 // Adds up the slipstreams of the riders in `ahead`, which is in order, from the nearest outward.
 fn shelter_behind(ahead: [Size], follower: Bike, bikes: [Bike]) -> Shelter {
   proved require is_in_order(ahead, bikes)
+  proved require every number in ahead { not bikes[number].has_withdrawn }
   claim result == min(400, total_shelter(ahead, follower, bikes))
   claim result == 0 or is_following(follower, bikes)
 
@@ -157,11 +164,12 @@ internal spec fn shelter_among(spot: Spot, field: [Spot]) -> Int {
   min(400, field.sum(other => shelter_from(other, spot.position)))
 }
 
-// What one rider gives to whoever is at `follower`. A finisher has left the road.
+// What one rider gives to whoever is at `follower`. Those who have finished or withdrawn have
+// left the road.
 pub spec fn shelter_from(giver: Spot, follower: Int) -> Int {
   claim result >= 0
 
-  if giver.finish is none { shelter_at(giver.position - follower) } else { 0 }
+  if giver.is_racing() { shelter_at(giver.position - follower) } else { 0 }
 }
 
 spec fn total_shelter(numbers: [Size], follower: Bike, bikes: [Bike]) -> Int {
@@ -173,6 +181,12 @@ spec fn total_shelter(numbers: [Size], follower: Bike, bikes: [Bike]) -> Int {
 spec fn is_in_order(order: [Size], bikes: [Bike]) -> Bool {
   (every number in order { number < bikes.size }) and every j in 0..order.size {
     every i in 0..j { bikes[order[i]].standing() >= bikes[order[j]].standing() }
+  }
+}
+
+spec fn withdrawals_begin_at(first: Int, order: [Size], bikes: [Bike]) -> Bool {
+  every rank, number in order {
+    number < bikes.size and bikes[number].has_withdrawn == (rank >= first)
   }
 }
 
@@ -192,6 +206,6 @@ internal spec fn are_fair(places: [Int], bikes: [Bike]) -> Bool {
 
 internal spec fn is_following(follower: Bike, bikes: [Bike]) -> Bool {
   any other in bikes {
-    other.finish is none and 0 < other.position - follower.position < shelter_range
+    other.spot().is_racing() and 0 < other.position - follower.position < shelter_range
   }
 }

@@ -70,12 +70,12 @@ pub type Race {
   claim @pack.describes(spots(@bikes))
 
   // Whatever was called last, a brake is commanded at least its least load, or its limit if that's
-  // lower. A finisher's is commanded no more than that.
+  // lower. Once its rider has finished or withdrawn, it's commanded no more than that.
   claim every bike in @bikes {
     bike.brake.command >= min(bike.least_torque(), bike.brake.limit)
   }
   claim every bike in @bikes {
-    bike.finish is none or bike.brake.command <= bike.least_torque()
+    bike.spot().is_racing() or bike.brake.command <= bike.least_torque()
   }
 
 // Lines everyone up level on the start line, at rest and with their brakes released.
@@ -97,6 +97,7 @@ pub fn Race.new(take course: Course, riders: [Rider]) -> Race fails RaceError {
     result.course == course and result.ticks == 0 and every bike in result.reports() {
       bike.position == 0
         and bike.finish is none
+        and not bike.has_withdrawn
         and bike.laps.last is none
         and bike.laps.best is none
         and bike.laps.total == 0s
@@ -120,14 +121,14 @@ pub fn Race.reports(self) -> List<Report> {
   claim every number, bike in result { bike.brake_command <= @limits()[number] }
 
   // Fast pedals are always held back, as far as the limit allows. These go by the cadence that's
-  // shown, which is within half an rpm of the real one. And a finisher is never braked by more than
-  // that cadence calls for.
+  // shown, which is within half an rpm of the real one. And a rider who has finished or withdrawn
+  // is never braked by more than that cadence calls for.
   claim every number, bike in result {
     bike.brake_command >= min(1000 * (bike.rpm - 100) - 500, @limits()[number])
   }
 
   claim every bike in result {
-    bike.finish is none or bike.brake_command <= max(1000 * (bike.rpm - 100) + 500, 0)
+    bike.spot().is_racing() or bike.brake_command <= max(1000 * (bike.rpm - 100) + 500, 0)
   }
 
   // A place is one more than the number of riders who are ahead.
@@ -203,7 +204,7 @@ pub fn Race.tick(edit self, efforts: [Watts], edit reports: [Report]) fails Race
   claim if succeeds {
     every bike in reports {
       bike.shelter == 0 or any other in reports {
-        other.finish is none and 0 < other.position - bike.position < 10 * meter
+        other.spot().is_racing() and 0 < other.position - bike.position < 10 * meter
       }
     }
   }
@@ -328,6 +329,22 @@ pub fn Race.shift(edit self, number: Int, choice: Shift) fails RaceError {
   bike.shift(choice)
 }
 
+// Takes a rider out of the race for good. A fresh report and the order show that at once. It does
+// nothing to a rider who has finished or already withdrawn.
+pub fn Race.withdraw(edit self, number: Int) fails RaceError {
+  claim succeeds == (0 <= number < @bikes.size)
+  claim @bikes.size == (old @bikes).size
+  claim every each, was in old @bikes {
+    @bikes[each] == if each == number { was.withdrawn() } else { was }
+  }
+
+  edit bike = @bikes.get(number) else fail :no_such_bike(number)
+  if not bike.is_racing() { return }
+
+  bike.withdraw()
+  @pack.update(@bikes)
+}
+
 // Bike numbers, from the leader back. Level riders are listed as they last stood, so show their
 // reports' places, and not their indexes here.
 pub fn Race.order(self) -> [Size] {
@@ -345,12 +362,12 @@ pub fn Race.elapsed(self) -> Duration {
   tick_length * @ticks
 }
 
-// Whether everyone has finished. Go on ticking after that while anyone is still pedaling, so that
-// their brake follows their cadence.
+// Whether everyone has finished or withdrawn. Go on ticking after that while anyone is still
+// pedaling, so that their brake follows their cadence.
 pub fn Race.is_over(self) -> Bool {
-  claim result == every bike in @reports() { bike.finish is not none }
+  claim result == every bike in @reports() { bike.finish is not none or bike.has_withdrawn }
 
-  @bikes.all(bike => bike.finish is not none)
+  @bikes.all(bike => not bike.is_racing())
 }
 
 // The brake limit that each rider has chosen, by bike number.

@@ -27,6 +27,7 @@ test "a call that's refused changes nothing" {
   expect race.tick([200, 200], edit reports[..1]) fails :wrong_count
   expect race.set_brake_limit(each(-1, 2), 0) fails :no_such_bike(_)
   expect race.shift(each(-1, 2), :harder) fails :no_such_bike(_)
+  expect race.withdraw(each(-1, 2)) fails :no_such_bike(_)
   expect race == before and reports == before.reports() and race.elapsed() == 1s
 }
 
