@@ -4,9 +4,15 @@ import peloton { Course, Race, Report, Rider, Segment, Shift, Torque, Watts }
 import random
 import ./plain { PlainRace, expect_same }
 
-// A part of a class, for which each bike's effort and limit stay the same. A rider may shift as it
-// begins.
-data Interval { efforts: List<Watts>, limits: List<Torque>, shifts: List<Shift?> }
+// A part of a class, for which each bike's effort and limit stay the same. A rider may shift or
+// withdraw as it begins.
+data Interval {
+  efforts: List<Watts>,
+  limits: List<Torque>,
+  shifts: List<Shift?>,
+  withdrawals: List<Bool>,
+}
+
 data Class { segments: List<Segment>, laps: Int, riders: List<Rider>, intervals: List<Interval> }
 
 const ticks_per_interval = 100
@@ -32,6 +38,9 @@ fn random_class(seed: Int) -> Class {
   // Some classes keep to one effort, give or take a watt, which makes ties and close finishes.
   (least, most) = if rng.chance(0.4) { (400, 401) } else { (0, 3000) }
   top_limit = if rng.chance(0.5) { 30 } else { 100 }
+
+  // Nobody withdraws from half of the classes, and nearly everyone does from a few.
+  leaving = if rng.chance(0.5) { 0.0 } else if rng.chance(0.7) { 0.1 } else { 0.4 }
   intervals = List.filled_by(10, _ => Interval {
     efforts: List.filled_by(
       size,
@@ -39,6 +48,7 @@ fn random_class(seed: Int) -> Class {
     ),
     limits: List.filled_by(size, _ => Torque(rng.between(0, top_limit) * 1000)),
     shifts: List.filled_by(size, _ => if rng.chance(0.3) { random_shift(edit rng) } else { none }),
+    withdrawals: List.filled_by(size, _ => rng.chance(leaving)),
   })
 
   Class { segments, laps: rng.between(1, 3), riders, intervals }
@@ -53,7 +63,7 @@ fn random_shift(edit rng: random.Rng) -> Shift {
   }
 }
 
-// The reports of every tick.
+// The reports of every tick, and fresh ones as each interval begins.
 fn Class.run(self) -> List<List<Report>> {
   var race = Race.new(Course.new(@segments, @laps), @riders)
   var reports = race.reports(), history = List<List<Report>>()
@@ -63,10 +73,16 @@ fn Class.run(self) -> List<List<Report>> {
       if shift is some(choice) { race.shift(number, choice) }
     }
 
+    for number, is_leaving in interval.withdrawals {
+      if is_leaving { race.withdraw(number) }
+    }
+
+    reports = race.reports()
+    expect_standings(race, reports)
+    history.push(reports)
     for _ in 0..ticks_per_interval {
       race.tick(interval.efforts, edit reports)
-      expect race.order().map(number => reports[number].place).is_sorted()
-      expect Set.of(race.order()).size == reports.size
+      expect_standings(race, reports)
       history.push(reports)
     }
   }
@@ -74,20 +90,31 @@ fn Class.run(self) -> List<List<Report>> {
   history
 }
 
+fn expect_standings(race: Race, reports: [Report]) {
+  expect race.order().map(number => reports[number].place).is_sorted()
+  expect Set.of(race.order()).size == reports.size
+  expect race.is_over() == reports.all(bike => bike.finish is not none or bike.has_withdrawn)
+}
+
 test "every tick agrees with the plain version" (seed: Int) {
   set_time_limit(120s)
   class = random_class(seed)
   history = class.run()
   var plain = PlainRace.new(class.segments, class.laps, class.riders)
-  for interval in class.intervals {
+  for begun, interval in class.intervals {
     for number, limit in interval.limits { plain.set_brake_limit(number, limit) }
     for number, shift in interval.shifts {
       if shift is some(choice) { plain.shift(number, choice) }
     }
 
+    for number, is_leaving in interval.withdrawals {
+      if is_leaving { plain.withdraw(number) }
+    }
+
+    expect_same(history[plain.ticks + begun], plain)
     for _ in 0..ticks_per_interval {
       plain.tick(interval.efforts.map(watts => Int(watts)))
-      expect_same(history[plain.ticks - 1], plain)
+      expect_same(history[plain.ticks + begun], plain)
     }
   }
 }
@@ -104,6 +131,7 @@ test "swapping bikes changes nothing about anyone's race" (seed: Int) {
       efforts: seats.map(seat => interval.efforts[seat]),
       limits: seats.map(seat => interval.limits[seat]),
       shifts: seats.map(seat => interval.shifts[seat]),
+      withdrawals: seats.map(seat => interval.withdrawals[seat]),
     }),
   }
 

@@ -25,6 +25,7 @@ pub data PlainBike {
   step: Int = 0,
   position: Int = 0,
   crossings: List<Fraction> = [],
+  is_out: Bool = false,
 }
 
 pub data PlainRace { segments: List<Segment>, laps: Int, bikes: List<PlainBike>, ticks: Int = 0 }
@@ -45,8 +46,8 @@ pub fn PlainRace.tick(edit self, efforts: [Int]) {
   for number in 0..@bikes.size {
     var bike = copy @bikes[number]
     bike.pedal(efforts[number])
-    if not @has_finished(bike) { @ride(edit bike, efforts[number], shelters[number]) }
-    if (@ticks + 1) % 50 == 0 and efforts[number] != 0 and not @has_finished(bike) { bike.look() }
+    if @is_racing(bike) { @ride(edit bike, efforts[number], shelters[number]) }
+    if (@ticks + 1) % 50 == 0 and efforts[number] != 0 and @is_racing(bike) { bike.look() }
     @bikes[number] = bike
   }
 
@@ -73,6 +74,13 @@ pub fn PlainRace.shift(edit self, number: Int, choice: Shift) {
   bike.cadence = if choice is :automatic(cadence) { cadence } else { none }
 }
 
+pub fn PlainRace.withdraw(edit self, number: Int) {
+  if not @is_racing(@bikes[number]) { return }
+  @bikes[number].is_out = true
+  @bikes[number].step = 0
+  @bikes[number].command = @command(@bikes[number])
+}
+
 pub fn expect_same(reports: [Report], plain: PlainRace) {
   for number, bike in plain.bikes {
     report = reports[number]
@@ -82,6 +90,7 @@ pub fn expect_same(reports: [Report], plain: PlainRace) {
     expect (F64(report.rpm) - F64(bike.turn) * 0.00095493).abs() < 0.501
     expect report.shelter == plain.shelter(bike) and report.place == plain.place(bike)
     expect (report.finish is not none) == plain.has_finished(bike)
+    expect report.has_withdrawn == bike.is_out
     if report.finish is none { expect report.grade == plain.grade(bike.position) }
 
     times = bike.lap_times()
@@ -93,13 +102,16 @@ pub fn expect_same(reports: [Report], plain: PlainRace) {
 
 pub fn PlainRace.has_finished(self, bike: PlainBike) -> Bool { bike.crossings.size == @laps }
 
+pub fn PlainRace.is_racing(self, bike: PlainBike) -> Bool {
+  not (@has_finished(bike) or bike.is_out)
+}
+
 pub fn PlainRace.place(self, bike: PlainBike) -> Int {
   1 + @bikes.count(other => @beats(other, bike))
 }
 
 pub fn PlainRace.shelter(self, bike: PlainBike) -> Int {
-  gaps =
-    @bikes.filter(other => not @has_finished(other)).map(other => other.position - bike.position)
+  gaps = @bikes.filter(other => @is_racing(other)).map(other => other.position - bike.position)
   min(
     400,
     gaps.sum(gap => max(0, min(gap * 300 / 2_000_000, (10_000_000 - gap) * 300 / 8_000_000))),
@@ -126,6 +138,8 @@ pub fn PlainBike.lap_times(self) -> List<Int> {
 fn PlainRace.lap_length(self) -> Int { @segments.sum(segment => segment.meters) * 1_000_000 }
 
 fn PlainRace.beats(self, one: PlainBike, other: PlainBike) -> Bool {
+  if one.is_out { return other.is_out and one.position > other.position }
+  if other.is_out { return true }
   if not (@has_finished(one) and @has_finished(other)) { return one.position > other.position }
   (mine, theirs) = (one.crossings[@laps - 1], other.crossings[@laps - 1])
   mine.top * theirs.bottom < theirs.top * mine.bottom
@@ -167,7 +181,7 @@ fn PlainRace.command(self, bike: PlainBike) -> Int {
 }
 
 fn PlainRace.road_torque(self, bike: PlainBike) -> Int {
-  if @has_finished(bike) { return 0 }
+  if not @is_racing(bike) { return 0 }
   torque = (8000 + @force(bike.position, bike.step, @shelter(bike)) * 2 / 5) * 1000 / bike.handicap
   eased = if bike.turn < 42_000 { torque * bike.turn / 42_000 } else { torque }
   max(eased, 0) * gear_percentages[bike.gear - 1] / 100

@@ -17,8 +17,15 @@ data Extremes {
 }
 
 // Handicaps bring everyone to about 280 W, so that they ride as a bunch. Each second, a rider may
-// ease off, attack or change their limit. Every second rider is on the automatic.
-fn ride_beside_plain(segments: [Segment], laps: Int, size: Int, seed: Int) -> Extremes {
+// ease off, attack or change their limit. Every second rider is on the automatic. Whoever is
+// leading at each of the `withdrawals` withdraws.
+fn ride_beside_plain(
+  segments: [Segment],
+  laps: Int,
+  size: Int,
+  seed: Int,
+  withdrawals: [Duration] = [],
+) -> Extremes {
   var rng = random.new(seed)
   riders = List.filled_by(size, number => Rider {
     brake_limit: 100_000,
@@ -42,6 +49,13 @@ fn ride_beside_plain(segments: [Segment], laps: Int, size: Int, seed: Int) -> Ex
       expect_same(race.reports(), plain)
     }
 
+    if withdrawals.has(race.elapsed()) {
+      leader = race.order()[0]
+      race.withdraw(leader)
+      plain.withdraw(leader)
+      expect_same(race.reports(), plain)
+    }
+
     for _ in 0..1s / tick_length {
       race.tick(efforts, edit reports)
       plain.tick(efforts.map(watts => Int(watts)))
@@ -58,7 +72,7 @@ fn ride_beside_plain(segments: [Segment], laps: Int, size: Int, seed: Int) -> Ex
     }
   }
 
-  expect plain.bikes.all(bike => plain.has_finished(bike))
+  expect plain.bikes.count(bike => plain.has_finished(bike)) == size - withdrawals.size
   Extremes { ..extremes, elapsed: race.elapsed() }
 }
 
@@ -79,6 +93,14 @@ test "a dozen riders agree with the plain version over a hilly race of 7.5 km" {
   expect reached.elapsed > 10m and reached.bunched > 2m
   expect reached.brake == 100_000 and reached.speed > 18_000
   expect reached.automatic_gears.size >= 20
+}
+
+test "a bunch agrees with the plain version as it rides past leaders who withdraw" {
+  set_time_limit(120s)
+  circuit = [Segment { meters: 500, grade: 0 }, Segment { meters: 200, grade: 60 }]
+  withdrawals = [30s, 31s, 80s, 120s]
+  reached = ride_beside_plain(circuit, laps: 2, size: 12, seed: 2, withdrawals)
+  expect reached.bunched > 1m
 }
 
 // The finishing time of a rider who is alone, and so has no wheel to follow or be caught by.
