@@ -151,9 +151,18 @@ internal spec fn Pack.describes(self, field: [Spot]) -> Bool {
   field.size == @order.size
     and (every number, spot in field { @places[number] == place_among(spot, field) })
     and (every number, spot in field { @shelters[number] == shelter_among(spot, field) })
+    and withdrawn_are_last(@places, field)
     and every j in 0..@order.size {
       every i in 0..j { @places[@order[i]] <= @places[@order[j]] }
     }
+}
+
+spec fn withdrawn_are_last(places: [Int], field: [Spot]) -> Bool {
+  places.size == field.size and every a in 0..field.size {
+    every b in 0..field.size {
+      if field[b].has_withdrawn and not field[a].has_withdrawn { places[a] < places[b] }
+    }
+  }
 }
 
 internal spec fn place_among(spot: Spot, field: [Spot]) -> Int {

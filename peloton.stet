@@ -136,6 +136,17 @@ pub fn Race.reports(self) -> List<Report> {
     bike.place == 1 + result.count(other => leads(other.spot(), bike.spot()))
   }
 
+  // However far a withdrawn rider had got, they're placed behind everyone who hasn't withdrawn.
+  claim every bike in result {
+    every other in result {
+      if other.has_withdrawn and not bike.has_withdrawn { bike.place < other.place }
+    }
+  }
+
+  claim every bike in result {
+    if bike.has_withdrawn { bike.speed == 0 and bike.finish is none }
+  }
+
   // Shelter is the total from the riders who are racing close ahead, up to 40%, and no others.
   claim every bike in result {
     bike.shelter == min(400, result.sum(other => shelter_from(other.spot(), bike.position)))
@@ -236,6 +247,11 @@ pub fn Race.tick(edit self, efforts: [Watts], edit reports: [Report]) fails Race
     }
   }
 
+  // Only the caller withdraws a rider, and there's no way back.
+  claim if succeeds {
+    every number, bike in reports { bike.has_withdrawn == before[number].has_withdrawn }
+  }
+
   // A bike is stepped by its own watts and its shelter, and by nothing else.
   claim if succeeds {
     every number, was in old @bikes {
@@ -332,10 +348,30 @@ pub fn Race.shift(edit self, number: Int, choice: Shift) fails RaceError {
 // Takes a rider out of the race for good. A fresh report and the order show that at once. It does
 // nothing to a rider who has finished or already withdrawn.
 pub fn Race.withdraw(edit self, number: Int) fails RaceError {
+  claim never allocates
   claim succeeds == (0 <= number < @bikes.size)
   claim @bikes.size == (old @bikes).size
   claim every each, was in old @bikes {
     @bikes[each] == if each == number { was.withdrawn() } else { was }
+  }
+
+  claim if fails or not (old self).reports()[number].spot().is_racing() { self == old self }
+
+  // The bike stops and the road comes off its brake. Besides that, only places and shelter change,
+  // as `reports` says.
+  claim @course == old @course and @ticks == old @ticks
+  claim @limits() == (old self).limits() and @handicaps() == (old self).handicaps()
+  claim @earlier_rpms() == (old self).earlier_rpms()
+  claim every each, was in (old self).reports() {
+    now = @reports()[each]
+    kept = Report { ..was, place: now.place, shelter: now.shelter }
+    now
+      == if each == number and was.finish is none {
+        brake_command = min(@bikes[each].least_torque(), @limits()[each])
+        Report { ..kept, has_withdrawn: true, speed: 0, brake_command }
+      } else {
+        kept
+      }
   }
 
   edit bike = @bikes.get(number) else fail :no_such_bike(number)

@@ -7,7 +7,7 @@ import ./reordering { lists_everyone, reordering_keeps_items }
 import ./road { cost_of_road }
 
 // Everything that a caller can do to a race.
-pub type Call = tick(List<Watts>) | set_brake_limit(Int, Torque) | shift(Int, Shift)
+pub type Call = tick(List<Watts>) | set_brake_limit(Int, Torque) | shift(Int, Shift) | withdraw(Int)
 
 // Keeps one rider's lap times as the README says to, by saving `last` when `completed` goes up.
 // Once they've finished, there's a time for each lap, and those add up to their finishing time.
@@ -30,6 +30,7 @@ pub fn laps_add_up(
     match call {
       :set_brake_limit(bike, limit) => race.set_brake_limit(bike, limit) catch _ {}
       :shift(bike, choice) => race.shift(bike, choice) catch _ {}
+      :withdraw(bike) => race.withdraw(bike) catch _ {}
       :tick(efforts) => {
         race.tick(efforts, edit reports) catch _ { continue }
         laps = reports[number].laps
@@ -70,6 +71,7 @@ pub fn motor_keeps_to_the_limit(
         race.set_brake_limit(bike, limit) catch _ {}
       }
       :shift(bike, choice) => race.shift(bike, choice) catch _ {}
+      :withdraw(bike) => race.withdraw(bike) catch _ {}
       :tick(efforts) => race.tick(efforts, edit reports) catch _ {}
     }
   }
@@ -77,8 +79,8 @@ pub fn motor_keeps_to_the_limit(
   race.reports()[number].brake_applied <= riders[number].brake_limit
 }
 
-// A tick changes a gear only for a rider who has chosen a cadence, and only toward it, by three
-// gears at most in every 50th tick. It never turns the automatic on or off.
+// A tick changes a gear only for a racing rider who has chosen a cadence, and only toward it, by
+// three gears at most in every 50th tick. It never turns the automatic on or off.
 pub fn shifts_go_toward_the_cadence(edit race: Race, efforts: [Watts], number: Size) -> Report {
   proved require efforts.size == race.bikes.size and number < race.bikes.size
 
@@ -86,6 +88,7 @@ pub fn shifts_go_toward_the_cadence(edit race: Race, efforts: [Watts], number: S
   claim succeeds and result.chosen_cadence == before.chosen_cadence
   claim if succeeds and result.gear != before.gear {
     before.chosen_cadence is some(cadence)
+      and before.spot().is_racing()
       and race.ticks % 50 == 0
       and (result.gear - before.gear).abs() <= 3
       and if result.gear > before.gear { result.rpm > cadence } else { result.rpm < cadence }
@@ -125,6 +128,7 @@ pub fn gears_do_not_wander(edit race: Race, calls: [Call], number: Size) {
     match call {
       :set_brake_limit(bike, limit) => race.set_brake_limit(bike, limit) catch _ {}
       :shift(bike, choice) => race.shift(bike, choice) catch _ {}
+      :withdraw(bike) => race.withdraw(bike) catch _ {}
       :tick(efforts) => {
         spec gear = race.reports()[number].gear
         race.tick(efforts, edit reports) catch _ { continue }
@@ -134,7 +138,40 @@ pub fn gears_do_not_wander(edit race: Race, calls: [Call], number: Size) {
   }
 }
 
-// Nobody rides for free. However the slopes are laid out, a rider who is still racing has pedaled
+// From any point of a race, withdraws a rider who hasn't finished, and then makes any calls. They
+// stay out, just where they were and with the laps that they had, and they never finish.
+pub fn a_withdrawal_is_final(edit race: Race, number: Size, calls: [Call]) -> Report {
+  proved require number < race.bikes.size and race.bikes[number].finish is none
+
+  spec before = (old race).reports()[number]
+  claim succeeds and is_out_with(result, before)
+
+  race.withdraw(number)
+  var reports = race.reports()
+  for call in calls {
+    invariant number < race.bikes.size and is_out_with(race.reports()[number], before)
+
+    match call {
+      :set_brake_limit(bike, limit) => race.set_brake_limit(bike, limit) catch _ {}
+      :shift(bike, choice) => race.shift(bike, choice) catch _ {}
+      :withdraw(bike) => race.withdraw(bike) catch _ {}
+      :tick(efforts) => race.tick(efforts, edit reports) catch _ {}
+    }
+  }
+
+  race.reports()[number]
+}
+
+spec fn is_out_with(now: Report, before: Report) -> Bool {
+  now.has_withdrawn
+    and now.finish is none
+    and now.speed == 0
+    and now.position == before.position
+    and now.grade == before.grade
+    and now.laps == before.laps
+}
+
+// Nobody rides for free. However the slopes are laid out, a rider who hasn't finished has pedaled
 // at least the work that it takes to lift them to where they are, and to roll their tires that far.
 pub fn the_road_is_never_free(
   take course: Course,
@@ -156,6 +193,7 @@ pub fn the_road_is_never_free(
     match call {
       :set_brake_limit(bike, limit) => race.set_brake_limit(bike, limit) catch _ {}
       :shift(bike, choice) => race.shift(bike, choice) catch _ {}
+      :withdraw(bike) => race.withdraw(bike) catch _ {}
       :tick(efforts) => {
         race.tick(efforts, edit reports) catch _ { continue }
         spec pedaled += efforts[number] * riders[number].handicap * 10_000
@@ -173,10 +211,10 @@ spec fn cost_so_far(race: Race, number: Size) -> Int {
   cost_of_road(race.course.height_at(position), position)
 }
 
-// Runs a race twice, with the same handicaps and watts. The second begins with any other limits
-// and gears, and ignores every change to them. Only the brakes, the cadences and the gears can
-// differ. With limits of 0 the second has no least load at all, so that doesn't change the race
-// either.
+// Runs a race twice, with the same handicaps, watts and withdrawals. The second begins with any
+// other limits and gears, and ignores every change to them. Only the brakes, the cadences and the
+// gears can differ. With limits of 0 the second has no least load at all, so that doesn't change
+// the race either.
 pub fn limits_and_gears_do_not_change_the_race(
   course: Course,
   riders: [Rider],
@@ -194,6 +232,7 @@ pub fn limits_and_gears_do_not_change_the_race(
     match call {
       :set_brake_limit(bike, limit) => race.set_brake_limit(bike, limit) catch _ {}
       :shift(bike, choice) => race.shift(bike, choice) catch _ {}
+      :withdraw(bike) => withdraw_alike(edit race, edit other, bike)
       :tick(efforts) => tick_alike(edit race, edit other, efforts)
     }
   }
@@ -239,6 +278,15 @@ fn tick_alike(edit race: Race, edit other: Race, efforts: [Watts]) {
   other.tick(efforts, edit reports) catch _ {}
 }
 
+fn withdraw_alike(edit race: Race, edit other: Race, number: Int) {
+  proved require race_alike(race, other)
+  claim race_alike(race, other)
+  claim if 0 <= number < race.bikes.size { not race.bikes[number].spot().is_racing() }
+
+  race.withdraw(number) catch _ {}
+  other.withdraw(number) catch _ {}
+}
+
 spec fn race_alike(race: Race, other: Race) -> Bool {
   race.course == other.course
     and race.ticks == other.ticks
@@ -254,7 +302,8 @@ proof fn alike_races_have_one_pack(race: Race, other: Race) {
 }
 
 // Runs a race twice. In the second, bike n has the rider who was on bike `seats[n]` in the first,
-// with their watts, shifts and changes of limit. Each rider gets just the same reports in both.
+// with their watts, shifts, changes of limit and withdrawal. Each rider gets just the same reports
+// in both.
 pub fn bike_numbers_do_not_change_the_race(
   course: Course,
   riders: [Rider],
@@ -276,6 +325,10 @@ pub fn bike_numbers_do_not_change_the_race(
       :shift(bike, choice) => if seats.get(bike) is some(seat) {
         race.shift(seat, choice)
         swapped.shift(bike, choice)
+      }
+      :withdraw(bike) => if seats.get(bike) is some(seat) {
+        race.withdraw(seat)
+        swapped.withdraw(bike)
       }
       :tick(efforts) => if efforts.size == seats.size {
         tick_reseated(edit race, edit swapped, seats, efforts)
