@@ -1,5 +1,5 @@
 # peloton
-Joins a room of simulated exercise bikes into one race. You supply a course and each rider's watts. Every 10 ms tick steps their flywheels, their slow brake motors and their virtual positions, and returns brake commands, positions, places and lap times. Hills tighten the brake, and sitting behind other riders eases it. Each bike has 21 gears, which are shifted by hand or by an automatic. Above 100 rpm a least load holds the pedals back.
+Joins a room of simulated exercise bikes into one race. You supply a course and each rider's watts. Every 10 ms tick steps their flywheels, their slow brake motors and their virtual positions, and returns brake commands, positions, places and lap times. Hills tighten the brake, and sitting behind other riders eases it. Each bike has 21 gears, which are shifted by hand or by an automatic. Above 100 rpm a least load holds the pedals back. A rider who has to stop can be withdrawn.
 
 It reads no clock or device, and keeps all of its state in integers, so the same efforts always give the same race. A tick for a dozen bikes takes about a microsecond. A dozen is the usual size, and no limit, but a tick's work can grow with the square of the number of riders. So thousands of riders can overrun a tick: 4,000 who are level take more than its 10 ms.
 
@@ -43,10 +43,11 @@ demo/main.stet races a class of twelve, five of them on the automatic. Build it 
 | `race.tick(efforts, edit reports)` | Runs one tick, and fills in the reports. It fails, and changes nothing, unless both lists have one item for each bike. |
 | `race.set_brake_limit(number, limit)` | Changes a rider's limit mid-race. A lower one cuts the command at once, and a higher one lets the least load through at once. It fails if there's no such bike. |
 | `race.shift(number, choice)` | Changes a rider's gear, or turns their automatic on. See Gears, below. It fails if there's no such bike. |
+| `race.withdraw(number)` | Takes a rider out of the race for good. See Withdrawing, below. It fails if there's no such bike. |
 | `race.order()` | Lists the bike numbers, from the leader back. |
-| `race.elapsed()`, `race.is_over()` | Say how long the race has run, and whether everyone has finished. |
+| `race.elapsed()`, `race.is_over()` | Say how long the race has run, and whether everyone has finished or withdrawn. |
 
-A `Report` has `brake_command`, `brake_applied` (where the motor has got to), `rpm`, `gear`, `chosen_cadence` (none while the automatic is off), `position`, `speed`, `grade`, `shelter`, `place`, `laps` and `finish`. `laps` has `completed`, `last`, `best` and `total`, so to keep every lap time, save `last` whenever `completed` goes up. `finish` is the exact tick and fraction, once the rider has finished.
+A `Report` has `brake_command`, `brake_applied` (where the motor has got to), `rpm`, `gear`, `chosen_cadence` (none while the automatic is off), `position`, `speed`, `grade`, `shelter`, `place`, `laps`, `finish` and `has_withdrawn`. `laps` has `completed`, `last`, `best` and `total`, so to keep every lap time, save `last` whenever `completed` goes up. `finish` is the exact tick and fraction, once the rider has finished.
 
 | Quantity | Unit | Range |
 |-|-|-|
@@ -70,7 +71,7 @@ A gear scales what the road asks of the brake, so an easier one lets a rider spi
 |-|-|-|-|-|-|-|-|-|-|-|-|-|-|-|-|-|-|-|-|-|-|
 | % | 25 | 28 | 32 | 36 | 40 | 45 | 50 | 56 | 63 | 71 | 80 | 90 | **100** | 112 | 125 | 140 | 160 | 180 | 200 | 225 | 250 |
 
-A `Rider` lines up in their `gear`, which is 13 by default. Giving them a `chosen_cadence` turns the automatic on. You can change either at any time, even after the finish:
+A `Rider` lines up in their `gear`, which is 13 by default. Giving them a `chosen_cadence` turns the automatic on. You can change either at any time, even after they finish or withdraw:
 
 | Call | The gear | The automatic |
 |-|-|-|
@@ -83,15 +84,27 @@ A fresh `race.reports()` shows the choice at once. The command changes at the ne
 **The automatic** looks in every 50th tick of the race, which is twice a second. It goes by the rpm that the tick reports, and that tick's command is in the new gear. It shifts easier for a rider who is below their cadence and harder for one above it, by one gear for each whole 7 rpm, and three at most. So within 6 rpm it does nothing. It also holds back:
 - while the cadence is already coming back, compared with 50 ticks earlier
 - from a harder gear, while the command is at the rider's limit, or more than 1 N m above where the motor has got to
-- for a rider who has finished, or who gave 0 W in that tick
+- for a rider who has finished or withdrawn, or who gave 0 W in that tick
 
 It can't always reach the cadence. A low limit may leave too little to push against. So may a steep descent, where the road asks nothing in any gear. There the automatic can climb to gear 21, and it comes back down only when the rider falls below their cadence.
+
+## Withdrawing
+When a rider gets a cramp or has to leave, call `race.withdraw(number)`, at any time from the line-up on. There's no way back into the race. One who merely stops pedaling is still racing.
+
+- **Their virtual bike stops where it is.** They keep their position, their grade and the laps that they completed, and get no finish.
+- **The road's load comes off their brake,** so that they can spin their legs out. The motor follows at its usual speed, and the least load still holds above 100 rpm. Their flywheel still answers the pedals, so go on passing their watts to each tick.
+- **They're placed behind everyone who hasn't withdrawn.** Among withdrawn riders, whoever rode farther is placed first, and those who are exactly level share a place.
+- **They give no shelter.** Their own `shelter` still goes by who is racing close ahead of their spot, and has no effect.
+- **The automatic no longer shifts for them.** You can still change their limit, gear and chosen cadence.
+- **The race is over** once every rider has finished or withdrawn, even if nobody finished.
+
+A fresh `race.reports()` and `race.order()` show all of this at once, and the report has `has_withdrawn` set. The commands of riders who lose shelter change at the next tick. Withdrawing a rider who has finished, or who has already withdrawn, changes nothing and isn't an error. A withdrawal works out everyone's place and shelter again, so it can take about as long as a tick.
 
 ## The model
 - **The road.** Everyone races as 80 kg against the slope, the tires and the air. They're driven by their watts times their handicap. A tick that runs onto a new slope pays for each part at its own grade.
 - **Shelter.** A rider who is 2 m ahead takes away 30% of the drag. That fades to nothing at 10 m, and as the two draw level. Several riders' shelter adds up, to at most 40%.
-- **The brake.** The road asks for 8 N m plus its force on a 0.4 m lever, divided by the handicap. That eases off below 40 rpm, and is nothing after the finish. The gear then scales it, rounded down to 0.001 N m. The command is the larger of that and the least load, cut at the rider's limit. The motor follows at 10 N m a second.
-- **The least load.** It's 1 N m for each rpm over 100, by the unrounded cadence, so 115.5 rpm asks for 15.5 N m. Neither a handicap nor a gear scales it. It holds on any grade, after the finish and after the race is over, for as long as you tick.
+- **The brake.** The road asks for 8 N m plus its force on a 0.4 m lever, divided by the handicap. That eases off below 40 rpm, and is nothing after a finish or a withdrawal. The gear then scales it, rounded down to 0.001 N m. The command is the larger of that and the least load, cut at the rider's limit. The motor follows at 10 N m a second.
+- **The least load.** It's 1 N m for each rpm over 100, by the unrounded cadence, so 115.5 rpm asks for 15.5 N m. Neither a handicap nor a gear scales it. It holds on any grade, after a finish or a withdrawal, and after the race is over, for as long as you tick.
 - **The flywheel.** It's driven by the rider's real watts, against the brake and its own friction, and that gives the cadence.
 
 The least load doesn't cap the cadence:
@@ -99,28 +112,35 @@ The least load doesn't cap the cadence:
 - **A low limit still lets the pedals spin.** With a limit of 9 N m, 700 W is 238 rpm.
 
 ## What's proved
-These hold for any course, any number of riders, any efforts and any gears. The claims about one call are in peloton.stet, and those about a whole race are in proved.stet.
+These hold for any course, any number of riders, any efforts, any gears and any withdrawals. The claims about one call are in peloton.stet, and those about a whole race are in proved.stet.
 
 **Brakes**
 - No tick, and no call of `reports()`, gives a brake command above the limit that its rider last chose. `set_brake_limit` doesn't change a list that you already hold, so tick before you send its commands again.
-- Above 100 rpm, before or after the finish, every tick and every call of `reports()` gives a command of at least the least load, or the limit if that's lower. That holds just after a change of limit or gear too.
-- Up to the limit, each tick commands just the larger of the least load and what the road asks for at the rider's grade, speed, shelter and cadence, in the gear that the tick reports. A finisher gets just the least load. Other things being equal, a steeper road or a harder gear never asks for less, and more shelter never asks for more. The cadence that goes into all this is only tested.
+- Above 100 rpm, even after a finish or a withdrawal, every tick and every call of `reports()` gives a command of at least the least load, or the limit if that's lower. That holds just after a change of limit or gear, or a withdrawal, too.
+- Up to the limit, each tick commands just the larger of the least load and what the road asks for at the rider's grade, speed, shelter and cadence, in the gear that the tick reports. A rider who has finished or withdrawn gets just the least load. Other things being equal, a steeper road or a harder gear never asks for less, and more shelter never asks for more. The cadence that goes into all this is only tested.
 - In each tick the motor moves toward the last command by 0.1 N m, or stops on it. So it's never above the limit of a rider who hasn't changed theirs. If a rider lowers the limit below where the motor is, it backs off at that rate, which can take up to 10 seconds.
 
 **Gears**
 - A rider starts with the gear and the cadence that they lined up with. `shift` does just what its table says, to that bike alone, and changes nothing else that's reported, not even the command.
-- Otherwise a gear changes only in a 50th tick, for a rider who has chosen a cadence, and toward that cadence from the rpm that's reported. The automatic moves it by three gears at most in any half second, however often the rider chooses a new cadence. Only `shift` turns the automatic on or off.
+- Otherwise a gear changes only in a 50th tick, for a rider who is still racing and has chosen a cadence, and toward that cadence from the rpm that's reported. The automatic moves it by three gears at most in any half second, however often the rider chooses a new cadence. Only `shift` turns the automatic on or off.
 - In those ticks the automatic shifts exactly as its rules say. That this brings a rider to their cadence is only tested.
 
 **Shelter**
-- A rider's shelter is exactly the model's total, from the riders who are still racing and are ahead by more than nothing and less than 10 m. Nobody else adds to it. Any such rider from 1 m to 6 m ahead gives at least 15%.
+- A rider's shelter is exactly the model's total, from the riders who are still racing and are ahead by more than nothing and less than 10 m. Nobody else adds to it, so a rider who has finished or withdrawn gives none. Any such rider from 1 m to 6 m ahead gives at least 15%.
 
 **Riding and finishing**
-- In each tick, a rider who is racing moves by one step of the road model, given their own watts and handicap, the road just ahead, and the shelter that was last reported. The grade that's reported is the course's own at their position. A pedaled bike always moves, none rolls backward, and one that has stopped stays until it's pedaled. That the step is the right length for a real bike is only tested.
-- Until the tick in which they finish, a rider pays exactly for the height that they gain, their tires and the air, and gets back the height that they lose. So nobody gets higher or farther than their pedaling has paid for.
+- In each tick, a rider who is racing moves by one step of the road model, given their own watts and handicap, the road just ahead, and the shelter that was last reported. The grade that's reported is the course's own at their position. A racer's pedaled bike always moves, none rolls backward, and one that has stopped stays until it's pedaled. That the step is the right length for a real bike is only tested.
+- Until they withdraw, or the tick in which they finish, a rider pays exactly for the height that they gain, their tires and the air, and gets back the height that they lose. So nobody gets higher or farther than their pedaling has paid for.
 - A rider finishes in the tick whose step reaches the line. Their finish records that tick, and the distance that was left divided by that whole step. It never changes afterward.
 - A place is one more than the number of riders ahead. Finishers are ahead of the rest, and go by their tick and its exact fraction. `order()` lists every bike once, by place.
 - A handicap is fixed for the race, and scales a tick's work with no rounding.
+
+**Withdrawing**
+- Only `withdraw` withdraws a rider, and only the one that it names. It does nothing to one who has finished or already withdrawn.
+- It stops their bike, and leaves their brake commanded just the least load, up to their limit. Besides that, it changes nothing that's reported but places and shelter.
+- From then on, whatever is called, their position, grade and lap times never change, their speed is 0, and they never finish or rejoin.
+- Everyone who hasn't withdrawn is placed ahead of everyone who has, in every tick and every call of `reports()`. Withdrawn riders go by how far they rode.
+- `is_over()` is true exactly when every rider has finished or withdrawn.
 
 **Times**
 - A lap is counted and timed in the tick that crosses its line, at the exact fraction, rounded up to a microsecond. `best` is the shortest so far. The rounding never gives an earlier finisher a later time.
@@ -128,10 +148,10 @@ These hold for any course, any number of riders, any efforts and any gears. The 
 
 **Fairness**
 - Swapping riders between bikes changes nothing in any rider's reports, at any point of a race. It can change how `order()` lists riders who share a place.
-- Brake limits, gears, chosen cadences and changes to them alter nothing in anyone's reports but `brake_command`, `brake_applied`, `rpm`, `gear` and `chosen_cadence`, given the same watts. So no gear or shift changes anybody's position, shelter, place or times. That includes limits of 0, which leave no least load, so the least load changes nobody's position, shelter, place or times.
+- Brake limits, gears, chosen cadences and changes to them alter nothing in anyone's reports but `brake_command`, `brake_applied`, `rpm`, `gear` and `chosen_cadence`, given the same watts and withdrawals. So no gear or shift changes anybody's position, shelter, place or times. That includes limits of 0, which leave no least load, so the least load changes nobody's position, shelter, place or times.
 
 **Running**
-- A tick never allocates or frees memory, and always ends. No index is out of range, and no speed, energy, position or count of laps overflows.
+- A tick never allocates or frees memory, and always ends. `withdraw` never allocates either. No index is out of range, and no speed, energy, position or count of laps overflows.
 - A call is refused only for the reasons in the table above, and then changes nothing that's reported.
 
 ## What's checked as it runs
@@ -142,5 +162,5 @@ These hold for any course, any number of riders, any efforts and any gears. The 
 - The physics: how far a step of the road model goes, and how the flywheel answers the pedals and the brake, which gives `rpm`. Steady speeds and cadences match the textbook formulas, and one more watt is faster for a lone rider over random hills. The constants are typical values, and weren't measured on a real bike.
 - Under steady watts on a steady road the brake settles, and doesn't hunt. Rounding can still make the command flicker by a few thousandths of a newton-meter, or a few hundredths at a crawl in a hard gear.
 - Under steady watts on a steady road the automatic settles on one gear. The rider is then within 6 rpm of their cadence, unless the gears have run out or their limit is in the way.
-- Each tick agrees with a plain version (tests/plain.tests) on brakes, cadence, gears, positions, shelter, places and lap times. That's tried on random 10-second classes, on random races over long slopes, and on a 7.5 km race of twelve, with a settled bunch, a brake at its full load and half of the riders on the automatic.
+- Each tick agrees with a plain version (tests/plain.tests) on brakes, cadence, gears, positions, shelter, places, lap times and withdrawals. That's tried on random 10-second classes, on random races over long slopes, on a bunch whose leaders withdraw, and on a 7.5 km race of twelve, with a settled bunch, a brake at its full load and half of the riders on the automatic.
 - test/hour.stet runs and times an hour's class on a dozen bikes, with and without the automatic.
