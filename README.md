@@ -114,11 +114,16 @@ The least load doesn't cap the cadence:
 ## What's proved
 These hold for any course, any number of riders, any efforts, any gears and any withdrawals. The claims about one call are in peloton.stet, and those about a whole race are in proved.stet.
 
+Two things apply throughout:
+- **The motor and the flywheel are simulated.** The rules go by `brake_applied` and `rpm`, and not by what a real bike does. How the flywheel arrives at its rpm is only tested.
+- **The rules are about fresh reports,** from a tick or from `reports()`. `set_brake_limit`, `shift` and `withdraw` don't change a list that you already hold, so tick before you send its commands again.
+
 **Brakes**
-- No tick, and no call of `reports()`, gives a brake command above the limit that its rider last chose. `set_brake_limit` doesn't change a list that you already hold, so tick before you send its commands again.
-- Above 100 rpm, even after a finish or a withdrawal, every tick and every call of `reports()` gives a command of at least the least load, or the limit if that's lower. That holds just after a change of limit or gear, or a withdrawal, too.
-- Up to the limit, each tick commands just the larger of the least load and what the road asks for at the rider's grade, speed, shelter and cadence, in the gear that the tick reports. A rider who has finished or withdrawn gets just the least load. Other things being equal, a steeper road or a harder gear never asks for less, and more shelter never asks for more. The cadence that goes into all this is only tested.
-- In each tick the motor moves toward the last command by 0.1 N m, or stops on it. So it's never above the limit of a rider who hasn't changed theirs. If a rider lowers the limit below where the motor is, it backs off at that rate, which can take up to 10 seconds.
+- A brake command is never above the limit that its rider last chose.
+- Above 100 rpm, a command is never below the least load, or the limit if that's lower. That holds after a finish or a withdrawal, and straight after a change of limit or gear.
+- Each tick commands what the road asks in the rider's gear, or the least load if that's more, cut at their limit. The road asks nothing of a rider who has finished or withdrawn.
+- Other things being equal, the road never asks for less at a higher grade or in a harder gear, and never asks for more with more shelter.
+- In each tick the motor moves 0.1 N m toward the command that stood as the tick began, or stops on it. So it's never above the limit of a rider who hasn't changed theirs. If a rider lowers the limit below where the motor is, it backs off at that rate, which can take up to 10 seconds.
 
 **Gears**
 - A rider starts with the gear and the cadence that they lined up with. `shift` does just what its table says, to that bike alone, and changes nothing else that's reported, not even the command.
@@ -126,20 +131,22 @@ These hold for any course, any number of riders, any efforts, any gears and any 
 - In those ticks the automatic shifts exactly as its rules say. That this brings a rider to their cadence is only tested.
 
 **Shelter**
-- A rider's shelter is exactly the model's total, from the riders who are still racing and are ahead by more than nothing and less than 10 m. Nobody else adds to it, so a rider who has finished or withdrawn gives none. Any such rider from 1 m to 6 m ahead gives at least 15%.
+- A rider's shelter is exactly the model's total, from the riders who are still racing and are ahead by more than nothing and less than 10 m. Nobody else adds to it, so a rider who has finished or withdrawn gives none. A racing rider from 1 m to 6 m ahead gives at least 15%.
 
 **Riding and finishing**
-- In each tick, a rider who is racing moves by one step of the road model, given their own watts and handicap, the road just ahead, and the shelter that was last reported. The grade that's reported is the course's own at their position. A racer's pedaled bike always moves, none rolls backward, and one that has stopped stays until it's pedaled. That the step is the right length for a real bike is only tested.
-- Until they withdraw, or the tick in which they finish, a rider pays exactly for the height that they gain, their tires and the air, and gets back the height that they lose. So nobody gets higher or farther than their pedaling has paid for.
+- In each tick, a rider who is racing moves by one step of the road model, given their own watts and handicap, the road just ahead, and the shelter that they had as the tick began. That the step is the right length for a real bike is only tested.
+- A racing rider who pedals always moves. Nobody rolls backward, and a bike that has stopped stays there until it's pedaled.
+- Until a rider finishes, their reported grade is the course's own at their position.
+- A racing rider pays exactly for the height that they gain, their tires and the air, and gets back the height that they lose. So nobody gets higher or farther than their watts and handicap have paid for. This isn't proved of the one tick in which they finish.
 - A rider finishes in the tick whose step reaches the line. Their finish records that tick, and the distance that was left divided by that whole step. It never changes afterward.
 - A place is one more than the number of riders ahead. Finishers are ahead of the rest, and go by their tick and its exact fraction. `order()` lists every bike once, by place.
 - A handicap is fixed for the race, and scales a tick's work with no rounding.
 
 **Withdrawing**
 - Only `withdraw` withdraws a rider, and only the one that it names. It does nothing to one who has finished or already withdrawn.
-- It stops their bike, and leaves their brake commanded just the least load, up to their limit. Besides that, it changes nothing that's reported but places and shelter.
+- It stops their virtual bike, and leaves their brake commanded just the least load, up to their limit. Besides that, it changes nothing that's reported but places and shelter.
 - From then on, whatever is called, their position, grade and lap times never change, their speed is 0, and they never finish or rejoin.
-- Everyone who hasn't withdrawn is placed ahead of everyone who has, in every tick and every call of `reports()`. Withdrawn riders go by how far they rode.
+- Everyone who hasn't withdrawn is placed ahead of everyone who has. Withdrawn riders go by how far they rode.
 - `is_over()` is true exactly when every rider has finished or withdrawn.
 
 **Times**
@@ -148,11 +155,11 @@ These hold for any course, any number of riders, any efforts, any gears and any 
 
 **Fairness**
 - Swapping riders between bikes changes nothing in any rider's reports, at any point of a race. It can change how `order()` lists riders who share a place.
-- Brake limits, gears, chosen cadences and changes to them alter nothing in anyone's reports but `brake_command`, `brake_applied`, `rpm`, `gear` and `chosen_cadence`, given the same watts and withdrawals. So no gear or shift changes anybody's position, shelter, place or times. That includes limits of 0, which leave no least load, so the least load changes nobody's position, shelter, place or times.
+- Given the same watts and withdrawals, no brake limit, gear, shift, chosen cadence or least load changes anybody's position, shelter, place or times. They affect only `brake_command`, `brake_applied`, `rpm`, `gear` and `chosen_cadence`.
 
 **Running**
 - A tick never allocates or frees memory, and always ends. `withdraw` never allocates either. No index is out of range, and no speed, energy, position or count of laps overflows.
-- A call is refused only for the reasons in the table above, and then changes nothing that's reported.
+- A call is refused only for the reasons in the table of calls, and then changes nothing that's reported.
 
 ## What's checked as it runs
 - The count of ticks. A race would panic after 22,000 years.
@@ -160,7 +167,7 @@ These hold for any course, any number of riders, any efforts, any gears and any 
 
 ## What's only tested
 - The physics: how far a step of the road model goes, and how the flywheel answers the pedals and the brake, which gives `rpm`. Steady speeds and cadences match the textbook formulas, and one more watt is faster for a lone rider over random hills. The constants are typical values, and weren't measured on a real bike.
-- Under steady watts on a steady road the brake settles, and doesn't hunt. Rounding can still make the command flicker by a few thousandths of a newton-meter, or a few hundredths at a crawl in a hard gear.
+- Under steady watts on a steady road a lone rider's brake settles, and doesn't hunt. Rounding can still make the command flicker by a few thousandths of a newton-meter, or a few hundredths at a crawl in a hard gear. In a bunch, riders can keep passing each other, and their commands go on moving with their shelter: often by a few tenths of a newton-meter, and sometimes by over 1 N m in a hard gear on a steep descent.
 - Under steady watts on a steady road the automatic settles on one gear. The rider is then within 6 rpm of their cadence, unless the gears have run out or their limit is in the way.
 - Each tick agrees with a plain version (tests/plain.tests) on brakes, cadence, gears, positions, shelter, places, lap times and withdrawals. That's tried on random 10-second classes, on random races over long slopes, on a bunch whose leaders withdraw, and on a 7.5 km race of twelve, with a settled bunch, a brake at its full load and half of the riders on the automatic.
 - test/hour.stet runs and times an hour's class on a dozen bikes, with and without the automatic.
