@@ -1,6 +1,6 @@
 // The automatic, which shifts toward a rider's chosen cadence.
 
-import peloton { Report, Rider, Segment, Shift, tick_length }
+import peloton { Race, Report, Rider, Segment, Shift, Watts, tick_length }
 import ./lone_rider { alone_on, ride, strong }
 
 const beginner = Rider { ..strong, chosen_cadence: 85 }
@@ -16,6 +16,17 @@ fn shifts(history: [Report]) -> List<(Int, Int)> {
   }
 
   found
+}
+
+// A lone rider's report at each tick, as they give `high` and `low` by turns, for 24 ticks each.
+fn pulse(edit race: Race, high: Watts, low: Watts, time: Duration) -> List<Report> {
+  var reports = race.reports(), history = List<Report>()
+  for tick in 0..time / tick_length {
+    race.tick([if tick / 24 % 2 == 0 { high } else { low }], edit reports)
+    history.push(reports[0])
+  }
+
+  history
 }
 
 test "a cadence turns the automatic on from the present gear, and a shift turns it off" {
@@ -114,4 +125,22 @@ test "it settles on one gear under steady watts, and doesn't hunt" {
   // It's near the cadence, unless it has run out of gears.
   expect settled.rpm >= cadence - 6 or settled.gear == 1
   expect settled.rpm <= cadence + 6 or settled.gear == 21
+}
+
+test "it shifts once on a long climb, though the watts pulse" {
+  var race =
+    alone_on([Segment { meters: 20_000, grade: 60 }], Rider { ..strong, chosen_cadence: 60 })
+  history = pulse(edit race, 500, 100, 5m)
+  last = try history.last()
+  expect shifts(history) == [(500, 16)]
+  expect last.rpm == 60 and last.brake_command == 42_483 and last.position == 1_589_725_507
+}
+
+test "it settles on the flat, though the watts pulse" {
+  var race =
+    alone_on([Segment { meters: 20_000, grade: 0 }], Rider { ..strong, chosen_cadence: 60 })
+  history = pulse(edit race, 450, 50, 5m)
+  last = try history.last()
+  expect shifts(history) == [(150, 16), (200, 19), (300, 21), (4600, 20)]
+  expect last.rpm == 53 and last.brake_command == 39_764
 }
