@@ -99,6 +99,50 @@ pub fn shifts_go_toward_the_cadence(edit race: Race, efforts: [Watts], number: S
   reports[number]
 }
 
+// Keeps the rpm that each tick reports to one rider. Whenever a tick shifts them, the average of
+// the last 50 is 7 rpm or more from their chosen cadence, on the side that calls for that shift.
+pub fn shifts_go_by_the_average(
+  take course: Course,
+  riders: [Rider],
+  calls: [Call],
+  number: Size,
+) -> ProofOnly<Bool> {
+  require number < riders.size
+  claim succeeds and result
+
+  var race = Race.new(course, riders), rpms = List<Int>()
+  var reports = race.reports()
+  spec var were_all_called_for = true
+  for call in calls {
+    invariant race.bikes.size == riders.size and reports.size == riders.size
+    invariant rpms.size == race.ticks and were_all_called_for
+
+    match call {
+      :set_brake_limit(bike, limit) => race.set_brake_limit(bike, limit) catch _ {}
+      :shift(bike, choice) => race.shift(bike, choice) catch _ {}
+      :withdraw(bike) => race.withdraw(bike) catch _ {}
+      :tick(efforts) => {
+        spec before = race.reports()[number]
+        race.tick(efforts, edit reports) catch _ { continue }
+        rpms.push(reports[number].rpm)
+        spec were_all_called_for =
+          were_all_called_for and is_called_for(reports[number].gear, before, rpms)
+      }
+    }
+  }
+
+  proof_only(were_all_called_for)
+}
+
+spec fn is_called_for(gear: Int, before: Report, rpms: [Int]) -> Bool {
+  if gear == before.gear { return true }
+  cadence = before.chosen_cadence else return false
+  if rpms.size < 50 { return false }
+
+  total = rpms[rpms.size - 50..].sum()
+  if gear > before.gear { total >= 50 * (cadence + 7) } else { total <= 50 * (cadence - 7) }
+}
+
 // From any point of a race, makes any calls but a rider's own shifts by hand. Their gear stays put
 // unless they have chosen a cadence, and then it moves by three at most in half a second, however
 // often they choose another.

@@ -1,5 +1,6 @@
 // The automatic, which shifts toward a rider's chosen cadence.
 
+import math { tau }
 import peloton { Race, Report, Rider, Segment, Shift, Watts, tick_length }
 import ./lone_rider { alone_on, ride, strong }
 
@@ -143,4 +144,29 @@ test "it settles on the flat, though the watts pulse" {
   last = try history.last()
   expect shifts(history) == [(150, 16), (200, 19), (300, 21), (4600, 20)]
   expect last.rpm == 53 and last.brake_command == 39_764
+}
+
+// How a rider's watts rise and fall about their mean, twice in each turn of the pedals.
+type Stroke = smooth | stamping
+
+fn Stroke.watts(self, mean: Watts, crank_turns: F64) -> Watts {
+  wave = (2.0 * tau * crank_turns).sin()
+  match self {
+    :smooth => (F64(mean) * (1.0 + wave)).round().to_int() else panic("a sine is finite")
+    :stamping => if wave >= 0.0 { mean * 9 / 5 } else { mean / 5 }
+  }
+}
+
+test "it settles on one gear under the same pedaling, however the watts pulse with the stroke" {
+  set_time_limit(120s)
+  road = Segment { meters: 50_000, grade: each(-30, 0, 60, 100) }
+  (stroke, mean, cadence) = (each(Stroke.all), each(100, 250, 400), each(60, 70, 80, 95))
+  var race = alone_on([road], Rider { ..strong, chosen_cadence: cadence })
+  var reports = race.reports(), crank_turns = 0.0
+  while race.elapsed() < 5m {
+    gear = reports[0].gear
+    race.tick([stroke.watts(mean, crank_turns)], edit reports)
+    crank_turns += F64(reports[0].rpm) / F64(1m / tick_length)
+    if race.elapsed() > 3m { expect reports[0].gear == gear }
+  }
 }
