@@ -19,6 +19,8 @@
 13. In every gear, my brake keeps to my limit and my least load.
 14. Once I've withdrawn, my position and my lap times never change, and I never finish.
 15. Unless I've withdrawn, I'm placed ahead of everyone who has.
+16. If I keep up the same pedaling on a steady road, the automatic settles on one gear, even though my watts pulse with each stroke.
+17. The automatic never shifts me while my average over the last half second is less than 7 rpm from my chosen cadence.
 
 ## Other rules
 - The least load is 1 N m for each rpm over 100, by the unrounded cadence at the end of the tick. It's rounded up to 0.001 N m, and neither a handicap nor a gear scales it.
@@ -31,6 +33,7 @@
 - A choice of gear or cadence shows at once in a fresh report, and changes the command only at the next tick.
 - The automatic looks in every 50th tick of the race, whenever it was turned on. It goes by the rpm that the tick reports, and that tick's command is in the new gear.
 - It shifts toward the chosen cadence by one gear for each whole 7 rpm of difference, three at most, and stops at gear 1 or 21.
+- It shifts easier only if the average of the whole rpm that the last 50 ticks reported is also 7 or more below the chosen cadence, and harder only if it's 7 or more above. That average includes this tick and any in which the automatic was off, isn't rounded, and doesn't set the size of the shift.
 - It doesn't shift easier if the rpm is higher than 50 ticks earlier, or harder if it's lower. That earlier rpm counts even if the automatic was off then, and is 0 at the start.
 - It doesn't shift harder while the standing command is at the rider's limit, or is more than 1 N m above the motor.
 - It doesn't shift for a rider who gave 0 W in that tick, who has withdrawn, or who has finished, even in that very tick.

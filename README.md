@@ -82,9 +82,12 @@ A `Rider` lines up in their `gear`, which is 13 by default. Giving them a `chose
 A fresh `race.reports()` shows the choice at once. The command changes at the next tick.
 
 **The automatic** looks in every 50th tick of the race, which is twice a second. It goes by the rpm that the tick reports, and that tick's command is in the new gear. It shifts easier for a rider who is below their cadence and harder for one above it, by one gear for each whole 7 rpm, and three at most. So within 6 rpm it does nothing. It also holds back:
+- unless the rider's average is 7 rpm or more from their cadence too, on the same side. That's the unrounded average of the whole rpm that the last 50 ticks reported, this one included, even if the automatic was off in them
 - while the cadence is already coming back, compared with 50 ticks earlier
 - from a harder gear, while the command is at the rider's limit, or more than 1 N m above where the motor has got to
 - for a rider who has finished or withdrawn, or who gave 0 W in that tick
+
+The average evens out the two pushes in each turn of the pedals, so you can pass watts as they're read. It covers only half a second, so a rider whose effort really varies from one second to the next will still be shifted.
 
 It can't always reach the cadence. A low limit may leave too little to push against. So may a steep descent, where the road asks nothing in any gear. There the automatic can climb to gear 21, and it comes back down only when the rider falls below their cadence.
 
@@ -128,7 +131,8 @@ Two things apply throughout:
 **Gears**
 - A rider starts with the gear and the cadence that they lined up with. `shift` does just what its table says, to that bike alone, and changes nothing else that's reported, not even the command.
 - Otherwise a gear changes only in a 50th tick, for a rider who is still racing and has chosen a cadence, and toward that cadence from the rpm that's reported. The automatic moves it by three gears at most in any half second, however often the rider chooses a new cadence. Only `shift` turns the automatic on or off.
-- In those ticks the automatic shifts exactly as its rules say. That this brings a rider to their cadence is only tested.
+- The automatic shifts a rider only if the average of the last 50 rpm that they were reported is 7 or more below their cadence, for an easier gear, or 7 or more above it, for a harder one.
+- In every 50th tick the automatic shifts exactly as its rules say. That this brings a rider to their cadence is only tested.
 
 **Shelter**
 - A rider's shelter is exactly the model's total, from the riders who are still racing and are ahead by more than nothing and less than 10 m. Nobody else adds to it, so a rider who has finished or withdrawn gives none. A racing rider from 1 m to 6 m ahead gives at least 15%.
@@ -168,6 +172,7 @@ Two things apply throughout:
 ## What's only tested
 - The physics: how far a step of the road model goes, and how the flywheel answers the pedals and the brake, which gives `rpm`. Steady speeds and cadences match the textbook formulas, and one more watt is faster for a lone rider over random hills. The constants are typical values, and weren't measured on a real bike.
 - Under steady watts on a steady road a lone rider's brake settles, and doesn't hunt. Rounding can still make the command flicker by a few thousandths of a newton-meter, or a few hundredths at a crawl in a hard gear. In a bunch, riders can keep passing each other, and their commands go on moving with their shelter: often by a few tenths of a newton-meter, and sometimes by over 1 N m in a hard gear on a steep descent.
-- Under steady watts on a steady road the automatic settles on one gear. The rider is then within 6 rpm of their cadence, unless the gears have run out or their limit is in the way.
+- Under steady watts on a steady road the automatic settles on one gear. The rider's average is then less than 7 rpm from their cadence, unless the gears have run out or their limit is in the way.
+- It also settles on one gear when the watts pulse with each stroke, which is tested at averages of 100 to 400 W.
 - Each tick agrees with a plain version (tests/plain.tests) on brakes, cadence, gears, positions, shelter, places, lap times and withdrawals. That's tried on random 10-second classes, on random races over long slopes, on a bunch whose leaders withdraw, and on a 7.5 km race of twelve, with a settled bunch, a brake at its full load and half of the riders on the automatic.
 - test/hour.stet runs and times an hour's class on a dozen bikes, with and without the automatic.

@@ -136,14 +136,18 @@ internal fn Bike.ride(edit self, watts: Watts, shelter: Shelter, course: Course,
   }
 }
 
-// Lets the automatic look, if it's due to in the tick that follows `ticks` whole ones. The rider
-// has moved by now, and the brake still has the last command.
+// Counts the rpm, and lets the automatic look, if it's due to in the tick that follows `ticks`
+// whole ones. The rider has moved by now, and the brake still has the last command.
 internal fn Bike.run_automatic(edit self, watts: Watts, ticks: Ticks) {
+  proved require @gearbox.is_counted_within(ticks)
+  claim @gearbox.is_counted_within(ticks + 1)
   claim @has_shifted(old self, watts, ticks + 1)
   claim self == Bike { ..old self, gearbox: @gearbox }
 
+  rpm = @flywheel.rpm()
+  @gearbox.count_rpm(rpm)
   if not is_time_to_look(ticks) { return }
-  @gearbox.look(@flywheel.rpm(), @brake, is_driving: watts > 0 and @is_racing())
+  @gearbox.look(rpm, @brake, is_driving: watts > 0 and @is_racing())
 }
 
 // Commands the brake for the road where the rider now is, in their gear, or for the least load if
@@ -276,7 +280,7 @@ internal spec fn Bike.moved(
   course: Course,
   ticks: Ticks,
 ) -> Bike {
-  require @is_on(course), @is_timed_within(ticks)
+  require @is_on(course), @is_timed_within(ticks), @gearbox.is_counted_within(ticks)
   claim result.has_shifted(self, watts, ticks + 1)
 
   var bike = self
@@ -328,6 +332,7 @@ internal proof fn pedals_do_not_move_the_bike(
   ticks: Ticks,
 ) {
   require a.is_on(course), a.is_timed_within(ticks), a.races_like(b)
+  require a.gearbox.is_counted_within(ticks), b.gearbox.is_counted_within(ticks)
   claim a.moved(watts, shelter, course, ticks).races_like(b.moved(watts, shelter, course, ticks))
 }
 
@@ -370,17 +375,17 @@ internal spec fn Bike.has_paid_for_the_road(
         - before.motion.cost_of_air(pedaled, shelter, distance)
 }
 
-// What the automatic does in the race's `tick`th tick. In every 50th it looks, and notes the rpm
-// for its next look. It goes by the command that stood before, and where the motor and rider are
-// after.
+// What the automatic does in the race's `tick`th tick. It counts the rpm in each. In every 50th it
+// looks, and notes the rpm for its next look. It goes by the command that stood before, and where
+// the motor and rider are after.
 internal spec fn Bike.has_shifted(self, before: Bike, watts: Watts, tick: Int) -> Bool {
-  if tick % 50 != 0 { return @gearbox == before.gearbox }
-
   rpm = @flywheel.rpm()
+  if tick % 50 != 0 { return @gearbox.has_counted(before.gearbox, rpm) }
+
   is_resting = watts == 0 or not @spot().is_racing()
   is_unfelt =
     before.brake.command == before.brake.limit or before.brake.command > @brake.applied + 1000
-  @gearbox.has_looked(before.gearbox, rpm, is_resting, is_unfelt)
+  @gearbox.has_looked(before.gearbox, rpm, before.gearbox.rpm_total + rpm, is_resting, is_unfelt)
 }
 
 // What riding `stride` does, in the tick that follows `ticks` whole ones. A finish is the part of

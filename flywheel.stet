@@ -10,6 +10,9 @@ pub const max_torque = 100_000
 // Microradians that the crank turns in one tick.
 pub type Turn = Int where 0 <= it <= 500_000
 
+// The cadence at the largest Turn.
+internal const max_rpm = 477
+
 const turn_per_revolution = 6_283_185
 
 // An inertia of 8 kg m², which is a heavy wheel behind a belt.

@@ -8,9 +8,18 @@ test in_gear {
   999, 14    => 1118
 }
 
-// The gear after one look, for a rider who has chosen 80 rpm and has a limit of 30 N m.
-fn after_look(gear: Gear, earlier_rpm: Size, rpm: Size, command: Torque, motor_ticks: Int) -> Gear {
-  var brake = Brake.released(30_000), gearbox = Gearbox { gear, chosen_cadence: 80, earlier_rpm }
+// The gear after one look, for a rider who has chosen 80 rpm and has a limit of 30 N m. Without
+// a `total`, their rpm has been the same for all 50 ticks.
+fn after_look(
+  gear: Gear,
+  earlier_rpm: Size,
+  rpm: Size,
+  command: Torque,
+  motor_ticks: Int,
+  total: Size? = none,
+) -> Gear {
+  var brake = Brake.released(30_000)
+  var gearbox = Gearbox { gear, chosen_cadence: 80, earlier_rpm, rpm_total: total else (50 * rpm) }
   brake.request(command)
   for _ in 0..motor_ticks { brake.run_motor() }
   gearbox.look(rpm, brake, is_driving: true)
@@ -30,6 +39,18 @@ test "the automatic stops at either end" {
 test "the automatic waits while the cadence is coming back" {
   expect after_look(13, 69, 70, 0, 0) == 13 and after_look(13, 71, 70, 0, 0) == 12
   expect after_look(13, 91, 90, 0, 0) == 13 and after_look(13, 89, 90, 0, 0) == 14
+}
+
+test "the average has to be 7 rpm off too, on the same side and with no rounding" {
+  (total, easier, harder) =
+    each((50 * 73, 11, 13), (50 * 73 + 1, 13, 13), (50 * 87 - 1, 13, 13), (50 * 87, 13, 15))
+  expect after_look(13, 66, 66, 0, 0, total) == easier
+  expect after_look(13, 94, 94, 0, 0, total) == harder
+}
+
+test "the average alone makes no shift" {
+  expect after_look(13, 74, 74, 0, 0, total: 50 * 59) == 13
+  expect after_look(13, 86, 86, 0, 0, total: 50 * 101) == 13
 }
 
 test "the limit and the motor hold back a harder gear, and never an easier one" {

@@ -67,6 +67,7 @@ pub type Race {
 }
   claim @pack.order.size == @bikes.size
   claim every bike in @bikes { bike.is_on(@course) and bike.is_timed_within(@ticks) }
+  claim every bike in @bikes { bike.gearbox.is_counted_within(@ticks) }
   claim @pack.describes(spots(@bikes))
 
   // Whatever was called last, a brake is commanded at least its least load, or its limit if that's
@@ -90,7 +91,8 @@ pub fn Race.new(take course: Course, riders: [Rider]) -> Race fails RaceError {
   }
 
   claim if succeeds {
-    every rpm in result.earlier_rpms() { rpm == 0 }
+    (every rpm in result.earlier_rpms() { rpm == 0 })
+      and every total in result.rpm_totals() { total == 0 }
   }
 
   claim if succeeds {
@@ -304,7 +306,7 @@ pub fn Race.set_brake_limit(edit self, number: Int, limit: Torque) fails RaceErr
 
   // Nothing else that's reported changes, so a finish stays and the motor doesn't jump.
   claim @course == old @course and @ticks == old @ticks and @handicaps() == (old self).handicaps()
-  claim @earlier_rpms() == (old self).earlier_rpms()
+  claim @earlier_rpms() == (old self).earlier_rpms() and @rpm_totals() == (old self).rpm_totals()
   claim every each, was in (old self).reports() {
     @reports()[each]
       == if each == number {
@@ -331,7 +333,7 @@ pub fn Race.shift(edit self, number: Int, choice: Shift) fails RaceError {
   // Nothing else that's reported changes, not even the command.
   claim @course == old @course and @ticks == old @ticks
   claim @limits() == (old self).limits() and @handicaps() == (old self).handicaps()
-  claim @earlier_rpms() == (old self).earlier_rpms()
+  claim @earlier_rpms() == (old self).earlier_rpms() and @rpm_totals() == (old self).rpm_totals()
   claim every each, was in (old self).reports() {
     @reports()[each]
       == if each == number {
@@ -361,7 +363,7 @@ pub fn Race.withdraw(edit self, number: Int) fails RaceError {
   // as `reports` says.
   claim @course == old @course and @ticks == old @ticks
   claim @limits() == (old self).limits() and @handicaps() == (old self).handicaps()
-  claim @earlier_rpms() == (old self).earlier_rpms()
+  claim @earlier_rpms() == (old self).earlier_rpms() and @rpm_totals() == (old self).rpm_totals()
   claim every each, was in (old self).reports() {
     now = @reports()[each]
     kept = Report { ..was, place: now.place, shelter: now.shelter }
@@ -413,3 +415,6 @@ pub spec fn Race.handicaps(self) -> [Handicap] { @bikes.map(bike => bike.handica
 
 // Each bike's rpm in the last 50th tick, which the automatic compares its next with.
 pub spec fn Race.earlier_rpms(self) -> [Size] { @bikes.map(bike => bike.gearbox.earlier_rpm) }
+
+// The sum of each bike's rpm in the ticks since then, which the automatic takes its average from.
+pub spec fn Race.rpm_totals(self) -> [Size] { @bikes.map(bike => bike.gearbox.rpm_total) }

@@ -116,6 +116,7 @@ pub fn shifts_go_by_the_average(
   for call in calls {
     invariant race.bikes.size == riders.size and reports.size == riders.size
     invariant rpms.size == race.ticks and were_all_called_for
+    invariant race.rpm_totals()[number] == rpms[rpms.size - race.ticks % 50..].sum()
 
     match call {
       :set_brake_limit(bike, limit) => race.set_brake_limit(bike, limit) catch _ {}
@@ -123,8 +124,17 @@ pub fn shifts_go_by_the_average(
       :withdraw(bike) => race.withdraw(bike) catch _ {}
       :tick(efforts) => {
         spec before = race.reports()[number]
+        spec was = race.bikes[number]
+        spec last_look = race.ticks - race.ticks % 50
         race.tick(efforts, edit reports) catch _ { continue }
         rpms.push(reports[number].rpm)
+        prove race.bikes[number].has_shifted(was, efforts[number], race.ticks)
+        prove rpms[last_look..].sum() == was.gearbox.rpm_total + reports[number].rpm
+        prove last_look
+          == if race.ticks % 50 == 0 { rpms.size - 50 } else { rpms.size - race.ticks % 50 }
+        prove race.rpm_totals()[number]
+          == if race.ticks % 50 == 0 { 0 } else { rpms[last_look..].sum() }
+        prove is_called_for(reports[number].gear, before, rpms)
         spec were_all_called_for =
           were_all_called_for and is_called_for(reports[number].gear, before, rpms)
       }

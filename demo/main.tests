@@ -13,5 +13,5 @@ test "the demo races to the end, and prints two laps and the results" {
   rows = screen.lines().map(line => line.words().list().join(" "))
   expect screen.count(" off ") == 2 * 7
   expect rows.has("1 Dev 0.0 m 41.1 0% 11 off 99 18.5 80.0")
-  expect rows.has("5 Bo 9.3 m 49.3 29% 12 80 rpm 77 18.1 40.0")
+  expect rows.has("5 Bo 9.3 m 49.3 29% 12 80 rpm 75 18.1 40.0")
 }

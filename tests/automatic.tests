@@ -96,6 +96,7 @@ test "it follows the hills, changes no time, and stops at the finish" {
   var race = alone_on(hills, Rider { ..beginner, brake_limit: 60_000 })
   history = ride(edit race, 250, 240s)
   last = try history.last()
+  expect shifts(history)[..6] == [(250, 14), (300, 16), (350, 18), (400, 21), (850, 20), (900, 19)]
   expect [5000, 10_000, 14_000].map(tick => history[tick - 1].gear) == [16, 10, 21]
   expect history.all(bike => bike.finish is none or bike.gear == 19)
   expect last.laps.total == 171_713_501us and last.rpm == 116
@@ -113,6 +114,19 @@ test "it keeps to the race's 50th ticks, and knows the rpm from before it was tu
 
   // That tick's command is already in the new gear.
   expect history[9049].brake_command < history[9048].brake_command * 3 / 4
+}
+
+test "its average counts the ticks from before it was turned on" {
+  var race = alone_on([Segment { meters: 2000, grade: 60 }], Rider { ..strong, gear: 7 })
+  expect (try ride(edit race, 150, 9049 * tick_length).last()).rpm == 83
+  var nearer = copy race
+
+  race.shift(0, :automatic(90))
+  shifted = ride(edit race, 150, tick_length)[0]
+  expect shifted.gear == 6 and shifted.brake_command == 12_943
+
+  nearer.shift(0, :automatic(89))
+  expect ride(edit nearer, 150, 30s).all(bike => bike.gear == 7)
 }
 
 test "it settles on one gear under steady watts, and doesn't hunt" {

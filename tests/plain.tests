@@ -211,6 +211,10 @@ fn PlainBike.look(edit self) {
   cadence = @cadence else return
   (earlier, rpm) = (@rpms[0], @rpms[50])
   is_held = @command == @limit or @command > @applied + 1000
+  average = F64(@rpms[1..].sum()) / 50.0
+  if rpm < cadence and average > F64(cadence - 7) { return }
+  if rpm > cadence and average < F64(cadence + 7) { return }
+
   for difference in [7, 14, 21] {
     if rpm <= cadence - difference and not (rpm > earlier) and @gear > 1 { @gear -= 1 }
     if rpm >= cadence + difference and not (rpm < earlier) and not is_held and @gear < 21 {
