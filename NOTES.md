@@ -1,6 +1,7 @@
 # Notes
 
 ## Open questions about the spec
+- Should the automatic wait longer after a shift, so that rule 16 holds under very hard pulses too? Its rules are exactly the ticket's, and they still let it hunt in a few rides at an average of about 500 W or more. On a 10% climb with a chosen cadence of 92, 900 W and 100 W by turns, for 24 ticks each, shift 20 times a minute among gears 13 to 15. It shifts in two looks running, which overshoots, and the average swings from 84 to 100 rpm. The ticket says that the other rules stay, so nothing was added. Whether waiting would cure it hasn't been tried.
 - Should a withdrawn rider's own `shelter` read 0? The ticket doesn't say, so it still shows what the riders who are racing close ahead of their spot would give. It affects neither their bike nor their brake.
 
 ## Rules that must always hold
@@ -19,7 +20,7 @@
 13. In every gear, my brake keeps to my limit and my least load.
 14. Once I've withdrawn, my position and my lap times never change, and I never finish.
 15. Unless I've withdrawn, I'm placed ahead of everyone who has.
-16. If I keep up the same pedaling on a steady road, the automatic settles on one gear, even though my watts pulse with each stroke.
+16. If I keep up the same pedaling on a steady road, the automatic settles on one gear, even though my watts pulse with each stroke. The open question above has the known exception.
 17. The automatic never shifts me while my average over the last half second is less than 7 rpm from my chosen cadence.
 
 ## Other rules

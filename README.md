@@ -87,7 +87,7 @@ A fresh `race.reports()` shows the choice at once. The command changes at the ne
 - from a harder gear, while the command is at the rider's limit, or more than 1 N m above where the motor has got to
 - for a rider who has finished or withdrawn, or who gave 0 W in that tick
 
-The average evens out the two pushes in each turn of the pedals, so you can pass watts as they're read. It covers only half a second, so a rider whose effort really varies from one second to the next will still be shifted.
+The average evens out the two pushes in each turn of the pedals, so you can pass watts as they're read. It covers only half a second, so a rider whose effort really varies from one second to the next will still be shifted. Very hard pulses, at an average of about 500 W or more, can also keep it shifting on some roads.
 
 It can't always reach the cadence. A low limit may leave too little to push against. So may a steep descent, where the road asks nothing in any gear. There the automatic can climb to gear 21, and it comes back down only when the rider falls below their cadence.
 
@@ -173,6 +173,6 @@ Two things apply throughout:
 - The physics: how far a step of the road model goes, and how the flywheel answers the pedals and the brake, which gives `rpm`. Steady speeds and cadences match the textbook formulas, and one more watt is faster for a lone rider over random hills. The constants are typical values, and weren't measured on a real bike.
 - Under steady watts on a steady road a lone rider's brake settles, and doesn't hunt. Rounding can still make the command flicker by a few thousandths of a newton-meter, or a few hundredths at a crawl in a hard gear. In a bunch, riders can keep passing each other, and their commands go on moving with their shelter: often by a few tenths of a newton-meter, and sometimes by over 1 N m in a hard gear on a steep descent.
 - Under steady watts on a steady road the automatic settles on one gear. The rider's average is then less than 7 rpm from their cadence, unless the gears have run out or their limit is in the way.
-- It also settles on one gear when the watts pulse with each stroke, which is tested at averages of 100 to 400 W.
+- It also settles on one gear when the watts pulse with each stroke, which is tested at averages of 100 to 400 W. Above that it doesn't always: 900 W and 100 W by turns on a 10% climb, with a chosen cadence of 92, keep it shifting among three gears.
 - Each tick agrees with a plain version (tests/plain.tests) on brakes, cadence, gears, positions, shelter, places, lap times and withdrawals. That's tried on random 10-second classes, on random races over long slopes, on a bunch whose leaders withdraw, and on a 7.5 km race of twelve, with a settled bunch, a brake at its full load and half of the riders on the automatic.
 - test/hour.stet runs and times an hour's class on a dozen bikes, with and without the automatic.

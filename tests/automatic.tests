@@ -184,3 +184,16 @@ test "it settles on one gear under the same pedaling, however the watts pulse wi
     if race.elapsed() > 3m { expect reports[0].gear == gear }
   }
 }
+
+// The limit that README.md gives, and an open question in NOTES.md. Each shift keeps to the rules.
+test "it can still hunt under very hard pulses, when the average itself swings by 14 rpm" {
+  var race =
+    alone_on([Segment { meters: 20_000, grade: 100 }], Rider { ..strong, chosen_cadence: 92 })
+  history = pulse(edit race, 900, 100, 5m)
+  late = shifts(history).filter(((tick, _)) => tick > 24_000)
+  expect late.size == 20
+  for (tick, gear) in late {
+    total = history[tick - 50..tick].sum(bike => bike.rpm)
+    expect 13 <= gear <= 15 and (total - 50 * 92).abs() >= 50 * 7
+  }
+}
