@@ -132,6 +132,21 @@ test "a rider who withdraws gives no shelter from then on, even as they're passe
   }
 }
 
+test "a rider who withdraws gets no shelter, at once or as they're passed" {
+  var race = line_up(3, 2000)
+  expect run_for(edit race, 10s, [260, 230, 200]).map(bike => bike.shelter) == [0, 273, 400]
+  race.withdraw(1)
+  expect race.reports().map(bike => bike.shelter) == [0, 0, 161]
+
+  for _ in 0..100 {
+    expect run_for(edit race, tick_length, [260, 20, 200])[1].shelter == 0
+  }
+
+  reports = race.reports()
+  expect reports[2].position == 51_560_410 and reports[2].shelter == 134
+  expect reports[2].position > reports[1].position
+}
+
 test "withdrawn riders who are level have the same report, as a racer rides away" {
   var race = line_up(3, 500)
   race.withdraw(0)
