@@ -149,6 +149,9 @@ pub fn Race.reports(self) -> List<Report> {
     if bike.has_withdrawn { bike.speed == 0 and bike.finish is none }
   }
 
+  // A rider who has left the road, by finishing or by withdrawing, is sheltered by nobody.
+  claim every bike in result { bike.spot().is_racing() or bike.shelter == 0 }
+
   // Shelter is the total from the riders who are racing close ahead, up to 40%, and no others.
   claim every bike in result {
     bike.shelter == min(400, result.sum(other => shelter_from(other.spot(), bike.position)))

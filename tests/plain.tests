@@ -111,6 +111,7 @@ pub fn PlainRace.place(self, bike: PlainBike) -> Int {
 }
 
 pub fn PlainRace.shelter(self, bike: PlainBike) -> Int {
+  if bike.is_out { return 0 }
   gaps = @bikes.filter(other => @is_racing(other)).map(other => other.position - bike.position)
   min(
     400,
