@@ -2,7 +2,6 @@
 
 ## Open questions about the spec
 - Should the automatic wait longer after a shift, so that rule 16 holds under very hard pulses too? Its rules are exactly the ticket's, and they still let it hunt in a few rides at an average of about 500 W or more. On a 10% climb with a chosen cadence of 92, 900 W and 100 W by turns, for 24 ticks each, shift 20 times a minute among gears 13 to 15. It shifts in two looks running, which overshoots, and the average swings from 84 to 100 rpm. The ticket says that the other rules stay, so nothing was added. Whether waiting would cure it hasn't been tried.
-- Should a withdrawn rider's own `shelter` read 0? The ticket doesn't say, so it still shows what the riders who are racing close ahead of their spot would give. It affects neither their bike nor their brake.
 
 ## Rules that must always hold
 1. My brake is never commanded above the limit that I chose, even if I lower it mid-race.
@@ -22,6 +21,7 @@
 15. Unless I've withdrawn, I'm placed ahead of everyone who has.
 16. If I keep up the same pedaling on a steady road, the automatic settles on one gear, even though my watts pulse with each stroke. The open question above has the known exception.
 17. The automatic never shifts me while my average over the last half second is less than 7 rpm from my chosen cadence.
+18. Once I've withdrawn, I neither give shelter nor get any.
 
 ## Other rules
 - The least load is 1 N m for each rpm over 100, by the unrounded cadence at the end of the tick. It's rounded up to 0.001 N m, and neither a handicap nor a gear scales it.
@@ -41,7 +41,7 @@
 - Watts move the virtual bike, and the brake doesn't.
 - A virtual bike that has stopped stays where it is until it's pedaled, even on a descent, and never rolls backward.
 - "Ahead" means ahead in the race. Shelter carries on across the lap line, but a lapped rider and the one who laps them don't shelter each other.
-- A rider who has merely stopped is still racing, and gives shelter. One who has withdrawn gives none.
+- A rider who has merely stopped is still racing, and gives and gets shelter.
 - Shelter from riders who are nearly abreast adds up.
 - A finisher stays on the line. The road asks nothing of their brake, so it's commanded just the least load. Ticks can go on after the race is over, and the least load holds in those too.
 - A finisher's reported grade stays that of the slope where their last tick began.
@@ -50,8 +50,9 @@
 - Only the caller withdraws a rider, at any time from the line-up on, and there's no way back. Withdrawing one who has finished or already withdrawn changes nothing, and isn't an error.
 - A withdrawn rider's virtual bike stops where it is, and keeps its grade and laps. Their flywheel still answers the pedals. The road asks nothing of their brake, so it's commanded just the least load.
 - Among withdrawn riders, whoever rode farther is placed first, and those who are exactly level share a place.
-- A withdrawal shows at once in a fresh report and in the running order. Those behind lose that rider's shelter at once too, and their commands follow at the next tick.
+- A withdrawal shows at once in a fresh report and in the running order. That rider's shelter is 0 at once. Those behind lose that rider's shelter at once too, and their commands follow at the next tick.
 - The race is over once every rider has finished or withdrawn, even if nobody finished.
 - Times are rounded up to a microsecond, so two riders can show the same time and have different places.
 - A handicap is fixed for the race.
+- Withdrawals don't slow a tick, and each takes about as long as one.
 - A dozen riders is the usual size, and no limit.

@@ -97,7 +97,7 @@ When a rider gets a cramp or has to leave, call `race.withdraw(number)`, at any 
 - **Their virtual bike stops where it is.** They keep their position, their grade and the laps that they completed, and get no finish.
 - **The road's load comes off their brake,** so that they can spin their legs out. The motor follows at its usual speed, and the least load still holds above 100 rpm. Their flywheel still answers the pedals, so go on passing their watts to each tick.
 - **They're placed behind everyone who hasn't withdrawn.** Among withdrawn riders, whoever rode farther is placed first, and those who are exactly level share a place.
-- **They give no shelter.** Their own `shelter` still goes by who is racing close ahead of their spot, and has no effect.
+- **They neither give shelter nor get any.** Their `shelter` is 0, whoever passes them.
 - **The automatic no longer shifts for them.** You can still change their limit, gear and chosen cadence.
 - **The race is over** once every rider has finished or withdrawn, even if nobody finished.
 
@@ -135,7 +135,8 @@ Two things apply throughout:
 - In every 50th tick the automatic shifts exactly as its rules say. That this brings a rider to their cadence is only tested.
 
 **Shelter**
-- A rider's shelter is exactly the model's total, from the riders who are still racing and are ahead by more than nothing and less than 10 m. Nobody else adds to it, so a rider who has finished or withdrawn gives none. A racing rider from 1 m to 6 m ahead gives at least 15%.
+- A rider who has finished or withdrawn has no shelter.
+- Anyone else's shelter is exactly the model's total, from the riders who are still racing and are ahead by more than nothing and less than 10 m. Nobody else adds to it, so a rider who has finished or withdrawn gives none. A racing rider from 1 m to 6 m ahead gives at least 15%.
 
 **Riding and finishing**
 - In each tick, a rider who is racing moves by one step of the road model, given their own watts and handicap, the road just ahead, and the shelter that they had as the tick began. That the step is the right length for a real bike is only tested.
@@ -176,3 +177,4 @@ Two things apply throughout:
 - It also settles on one gear when the watts pulse with each stroke, which is tested at averages of 100 to 400 W. Above that it doesn't always: 900 W and 100 W by turns on a 10% climb, with a chosen cadence of 92, keep it shifting among three gears.
 - Each tick agrees with a plain version (tests/plain.tests) on brakes, cadence, gears, positions, shelter, places, lap times and withdrawals. That's tried on random 10-second classes, on random races over long slopes, on a bunch whose leaders withdraw, and on a 7.5 km race of twelve, with a settled bunch, a brake at its full load and half of the riders on the automatic.
 - test/hour.stet runs and times an hour's class on a dozen bikes, with and without the automatic.
+- test/large_field.stet times 4,000 strung-out riders as the leading half withdraw. It fails if a withdrawal, or a tick after them, usually takes over four times as long as a tick before.

@@ -32,6 +32,7 @@ pub data Report {
   // In millimeters a second, and 0 once the rider has finished or withdrawn.
   speed: Int,
   grade: Grade,
+  // It's 0 once the rider has finished or withdrawn.
   shelter: Shelter,
   // One more than the number of riders ahead, so those who are exactly level share a place.
   place: Int,

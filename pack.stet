@@ -41,11 +41,8 @@ internal fn Pack.update(edit self, bikes: [Bike]) {
   sort(edit @order, bikes)
   assign_places(edit @places, @order, bikes)
 
-  // Those who have withdrawn give no shelter. They're listed last, so the others ahead of a rider
-  // are always the first few in the order.
-  var ahead = 0
+  // Those who have withdrawn get no shelter. They're listed last, so they give none either.
   for rank, number in @order {
-    invariant 0 <= ahead <= rank and withdrawals_begin_at(ahead, @order[..rank], bikes)
     invariant every done in @order[..rank] {
       @shelters[done] == 0 or is_following(bikes[done], bikes)
     }
@@ -54,9 +51,13 @@ internal fn Pack.update(edit self, bikes: [Bike]) {
       @shelters[done] == shelter_among(spots(bikes)[done], spots(bikes))
     }
 
-    proof only_earlier_ranks_shelter(@order, bikes, rank, ahead)
-    @shelters[number] = shelter_behind(@order[..ahead], bikes[number], bikes)
-    if not bikes[number].has_withdrawn { ahead += 1 }
+    proof only_earlier_ranks_shelter(@order, bikes, rank)
+    bike = bikes[number]
+    @shelters[number] = if bike.has_withdrawn {
+      0
+    } else {
+      shelter_behind(@order[..rank], bike, bikes)
+    }
   }
 }
 
@@ -170,6 +171,7 @@ internal spec fn place_among(spot: Spot, field: [Spot]) -> Int {
 }
 
 internal spec fn shelter_among(spot: Spot, field: [Spot]) -> Int {
+  if spot.has_withdrawn { return 0 }
   min(400, field.sum(other => shelter_from(other, spot.position)))
 }
 
@@ -190,12 +192,6 @@ spec fn total_shelter(numbers: [Size], follower: Bike, bikes: [Bike]) -> Int {
 spec fn is_in_order(order: [Size], bikes: [Bike]) -> Bool {
   (every number in order { number < bikes.size }) and every j in 0..order.size {
     every i in 0..j { bikes[order[i]].standing() >= bikes[order[j]].standing() }
-  }
-}
-
-spec fn withdrawals_begin_at(first: Int, order: [Size], bikes: [Bike]) -> Bool {
-  every rank, number in order {
-    number < bikes.size and bikes[number].has_withdrawn == (rank >= first)
   }
 }
 

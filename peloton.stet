@@ -152,9 +152,11 @@ pub fn Race.reports(self) -> List<Report> {
   // A rider who has left the road, by finishing or by withdrawing, is sheltered by nobody.
   claim every bike in result { bike.spot().is_racing() or bike.shelter == 0 }
 
-  // Shelter is the total from the riders who are racing close ahead, up to 40%, and no others.
+  // Unless a rider has withdrawn, their shelter is the total from the riders who are racing close
+  // ahead, up to 40%, and no others.
   claim every bike in result {
-    bike.shelter == min(400, result.sum(other => shelter_from(other.spot(), bike.position)))
+    bike.has_withdrawn
+      or bike.shelter == min(400, result.sum(other => shelter_from(other.spot(), bike.position)))
   }
 
   // Every lap that's been ridden is counted, and the last one ends at the finishing time.

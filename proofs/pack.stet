@@ -39,24 +39,24 @@ proof fn place_is_by_standing(bikes: [Bike], number: Size) {
   }
 }
 
-// Nobody who is listed at or after a rider shelters them, and nor does anyone who has withdrawn.
-proof fn only_earlier_ranks_shelter(order: [Size], bikes: [Bike], rank: Int, ahead: Int) {
+// Nobody who is listed at or after a rider shelters them.
+proof fn only_earlier_ranks_shelter(order: [Size], bikes: [Bike], rank: Int) {
   require order.size == bikes.size, lists_everyone(order), is_in_order(order, bikes)
   require 0 <= rank < order.size, finishers_are_in_front(bikes)
-  require 0 <= ahead <= rank, withdrawals_begin_at(ahead, order[..rank], bikes)
 
   spec me = bikes[order[rank]]
   claim shelter_among(spots(bikes)[order[rank]], spots(bikes))
-    == min(400, total_shelter(order[..ahead], me, bikes))
+    == if me.has_withdrawn { 0 } else { min(400, total_shelter(order[..rank], me, bikes)) }
 
+  if me.has_withdrawn { return }
   spec sorted = order.map(number => bikes[number])
   reordering_keeps_items(bikes, order)
   permutation_sum(sorted, bikes, other => shelter_from(other.spot(), me.position))
   prove total_shelter(order, me, bikes)
     == bikes.sum(other => shelter_from(other.spot(), me.position))
-  prove every i in ahead..order.size { shelter_from(bikes[order[i]].spot(), me.position) == 0 }
+  prove every i in rank..order.size { shelter_from(bikes[order[i]].spot(), me.position) == 0 }
 
-  prove total_shelter(order, me, bikes) == total_shelter(order[..ahead], me, bikes)
+  prove total_shelter(order, me, bikes) == total_shelter(order[..rank], me, bikes)
 }
 
 // The search outward can stop at the first rider who has finished or is out of range.

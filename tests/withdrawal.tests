@@ -152,7 +152,7 @@ test "withdrawn riders who are level have the same report, as a racer rides away
   race.withdraw(0)
   race.withdraw(2)
   reports = run_for(edit race, 2s, [20, 100, 20])
-  expect reports[0] == reports[2] and reports[0].shelter > 0
+  expect reports[0] == reports[2] and reports[0].shelter == 0
 }
 
 test "a rider who withdraws a tick from the line never finishes, even downhill" {
