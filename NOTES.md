@@ -26,7 +26,7 @@
 ## Other rules
 - The least load is 1 N m for each rpm over 100, by the unrounded cadence at the end of the tick. It's rounded up to 0.001 N m, and neither a handicap nor a gear scales it.
 - There are 21 gears, from 25% to 250%, and the default is gear 13, which is 100%. A gear scales what the road asks, after the handicap and the easing below 40 rpm, rounded down to 0.001 N m.
-- The command is the larger of that and the least load, cut at the rider's limit. Under steady watts on a steady road it settles, and doesn't hunt.
+- The command is the larger of that and the least load, cut at the rider's limit. Under steady watts on a steady road, and while the rider's shelter is steady too, it settles, and doesn't hunt.
 - On a steep descent the brake can release fully, but only at 100 rpm or below. It never drives the pedals.
 - A lowered limit cuts the command at once, and the motor follows at its one speed.
 - A raised limit brings the least load at once. What the road asks waits for the next tick.

@@ -47,7 +47,7 @@ demo/main.stet races a class of twelve, five of them on the automatic. Build it 
 | `race.order()` | Lists the bike numbers, from the leader back. |
 | `race.elapsed()`, `race.is_over()` | Say how long the race has run, and whether everyone has finished or withdrawn. |
 
-A `Report` has `brake_command`, `brake_applied` (where the motor has got to), `rpm`, `gear`, `chosen_cadence` (none while the automatic is off), `position`, `speed`, `grade`, `shelter`, `place`, `laps`, `finish` and `has_withdrawn`. `laps` has `completed`, `last`, `best` and `total`, so to keep every lap time, save `last` whenever `completed` goes up. `finish` is the exact tick and fraction, once the rider has finished.
+A `Report` has `brake_command`, `brake_applied` (where the motor has got to), `rpm`, `gear`, `chosen_cadence` (none while the automatic is off), `position`, `speed`, `grade`, `shelter`, `place`, `laps`, `finish` and `has_withdrawn`. `laps` has `completed`, `last`, `best` and `total`, so to keep every lap time, save `last` whenever `completed` goes up. `finish` is the exact tick and fraction, once the rider has finished. A rider's `laps.total` is the time of their completed laps, and is a finishing time only if they have a `finish`.
 
 | Quantity | Unit | Range |
 |-|-|-|
@@ -89,7 +89,7 @@ A fresh `race.reports()` shows the choice at once. The command changes at the ne
 
 The average evens out the two pushes in each turn of the pedals, so you can pass watts as they're read. It covers only half a second, so a rider whose effort really varies from one second to the next will still be shifted. Very hard pulses, at an average of about 500 W or more, can also keep it shifting on some roads.
 
-It can't always reach the cadence. A low limit may leave too little to push against. So may a steep descent, where the road asks nothing in any gear. There the automatic can climb to gear 21, and it comes back down only when the rider falls below their cadence.
+It can't always reach the cadence. A low limit may leave too little to push against. So may a steep descent, where the road asks nothing in any gear. There the automatic can climb to gear 21, and it comes back down only when the rider falls below their cadence. So a climb straight after a descent is met in a hard gear for a few seconds, and beginners want a low limit or some flat road between.
 
 ## Withdrawing
 When a rider gets a cramp or has to leave, call `race.withdraw(number)`, at any time from the line-up on. There's no way back into the race. One who merely stops pedaling is still racing.
@@ -105,7 +105,7 @@ A fresh `race.reports()` and `race.order()` show all of this at once, and the re
 
 ## The model
 - **The road.** Everyone races as 80 kg against the slope, the tires and the air. They're driven by their watts times their handicap. A tick that runs onto a new slope pays for each part at its own grade.
-- **Shelter.** A rider who is 2 m ahead takes away 30% of the drag. That fades to nothing at 10 m, and as the two draw level. Several riders' shelter adds up, to at most 40%.
+- **Shelter.** A rider who is 2 m ahead takes away 30% of the drag. That fades to nothing at 10 m, and as the two draw level. Several riders' shelter adds up, to at most 40%. Riders pass each other out of shelter, so a bunch finish at the foot of a steep descent is partly luck.
 - **The brake.** The road asks for 8 N m plus its force on a 0.4 m lever, divided by the handicap. That eases off below 40 rpm, and is nothing after a finish or a withdrawal. The gear then scales it, rounded down to 0.001 N m. The command is the larger of that and the least load, cut at the rider's limit. The motor follows at 10 N m a second.
 - **The least load.** It's 1 N m for each rpm over 100, by the unrounded cadence, so 115.5 rpm asks for 15.5 N m. Neither a handicap nor a gear scales it. It holds on any grade, after a finish or a withdrawal, and after the race is over, for as long as you tick.
 - **The flywheel.** It's driven by the rider's real watts, against the brake and its own friction, and that gives the cadence.
