@@ -185,7 +185,7 @@ test "it settles on one gear under the same pedaling, however the watts pulse wi
   }
 }
 
-// The limit that README.md gives, and an open question in NOTES.md. Each shift keeps to the rules.
+// The limit that README.md and NOTES.md give. Each shift keeps to the rules.
 test "it can still hunt under very hard pulses, when the average itself swings by 14 rpm" {
   var race =
     alone_on([Segment { meters: 20_000, grade: 100 }], Rider { ..strong, chosen_cadence: 92 })
