@@ -1,26 +1,11 @@
-const strong = Rider { brake_limit: 100_000 }
+import random
+import ./tests/helpers { line_up, run_for, run_to_end, strong }
 
-fn straight(meters: Int, grade: Grade = 0, laps: Int = 1) -> Course {
-  Course.new([Segment { meters, grade }], laps)
-}
-
-fn Race.run_for(edit self, time: Duration, efforts: [Watts]) -> List<Report> {
-  var reports = @reports()
-  for _ in 0..time / tick_length { @tick(efforts, edit reports) }
-  reports
-}
-
-fn Race.run_to_end(edit self, efforts: [Watts]) -> List<Report> {
-  var reports = @reports()
-  while not @is_over() { @tick(efforts, edit reports) }
-  reports
-}
-
-expect Race.new(straight(100), []) fails :no_riders
+expect line_up([Segment { meters: 100, grade: 0 }], []) fails :no_riders
 
 test "a call that's refused changes nothing" {
-  var race = Race.new(straight(100), [strong, strong])
-  var reports = race.run_for(1s, [200, 200])
+  var race = line_up([Segment { meters: 100, grade: 0 }], [strong, strong])
+  var reports = run_for(edit race, 1s, [200, 200])
   before = copy race
   expect race.tick([200], edit reports) fails :wrong_count
   expect race.tick([200, 200, 200], edit reports) fails :wrong_count
@@ -32,10 +17,10 @@ test "a call that's refused changes nothing" {
 }
 
 test "a hill tightens the brake, and slows the pedals and the bike" {
-  course = Course.new([Segment { meters: 1000, grade: 0 }, Segment { meters: 500, grade: 70 }])
-  var race = Race.new(course, [strong])
-  flat = race.run_for(90s, [220])[0]
-  hill = race.run_for(90s, [220])[0]
+  lap = [Segment { meters: 1000, grade: 0 }, Segment { meters: 500, grade: 70 }]
+  var race = line_up(lap, [strong])
+  flat = run_for(edit race, 90s, [220])[0]
+  hill = run_for(edit race, 90s, [220])[0]
 
   expect flat.grade == 0 and hill.grade == 70
 
@@ -46,33 +31,36 @@ test "a hill tightens the brake, and slows the pedals and the bike" {
 }
 
 test "a wall is felt only up to each rider's limit" {
-  var race = Race.new(straight(500, 200), [Rider { brake_limit: 15_000 }, strong])
-  reports = race.run_for(20s, [400, 400])
+  var race = line_up([Segment { meters: 500, grade: 200 }], [Rider { brake_limit: 15_000 }, strong])
+  reports = run_for(edit race, 20s, [400, 400])
   expect reports[0].brake_command == 15_000 and reports[1].brake_command > 70_000
 
   race.set_brake_limit(1, 5000)
   expect race.reports()[1].brake_command == 5000
-  expect race.run_for(tick_length, [400, 400]).map(bike => bike.brake_command) == [15_000, 5000]
+  expect run_for(edit race, tick_length, [400, 400]).map(bike => bike.brake_command)
+    == [15_000, 5000]
 }
 
 test "a rider who stops on a climb has a light brake to start again with" {
-  var race = Race.new(straight(500, 100), [strong])
-  _ = race.run_for(20s, [250])
-  stopped = race.run_for(10s, [0])[0]
+  var race = line_up([Segment { meters: 500, grade: 100 }], [strong])
+  _ = run_for(edit race, 20s, [250])
+  stopped = run_for(edit race, 10s, [0])[0]
   expect stopped.rpm == 0 and stopped.brake_applied == 0
 }
 
 test "a handicap lets a weaker rider keep level, on a lighter brake" {
-  var race = Race.new(straight(1000, 20), [strong, Rider { ..strong, handicap: 2000 }])
-  reports = race.run_for(60s, [300, 150])
+  var race =
+    line_up([Segment { meters: 1000, grade: 20 }], [strong, Rider { ..strong, handicap: 2000 }])
+  reports = run_for(edit race, 60s, [300, 150])
   expect reports[1].position == reports[0].position
   expect reports[1].brake_command == reports[0].brake_command / 2
 }
 
 test "each lap is reported as it ends, and the laps add up to the finishing time" {
-  var race = Race.new(straight(each(1, 70), laps: 4), [strong]), times = List<Duration>()
+  var race = line_up([Segment { meters: each(1, 70), grade: 0 }], [strong], laps: 4)
+  var times = List<Duration>()
   while not race.is_over() {
-    laps = race.run_for(tick_length, [300])[0].laps
+    laps = run_for(edit race, tick_length, [300])[0].laps
     if laps.completed > times.size { times.push(try laps.last) }
   }
 
@@ -84,39 +72,39 @@ test "each lap is reported as it ends, and the laps add up to the finishing time
 }
 
 test "a finisher stays on the line, and their brake has just the least load" {
-  var race = Race.new(straight(50, 30), [strong])
-  finished = race.run_to_end([300])[0]
-  later = race.run_for(5s, [300])[0]
+  var race = line_up([Segment { meters: 50, grade: 30 }], [strong])
+  finished = run_to_end(edit race, [300])[0]
+  later = run_for(edit race, 5s, [300])[0]
   expect later.position == 50 * meter and later.speed == 0
   expect later.finish == finished.finish and later.laps == finished.laps
   expect finished.rpm == 110 and finished.brake_command == 9928
 }
 
 test "a finisher's brake is released at 100 rpm or below" {
-  var race = Race.new(straight(50, 30), [strong])
-  finished = race.run_to_end([200])[0]
-  later = race.run_for(5s, [30])[0]
+  var race = line_up([Segment { meters: 50, grade: 30 }], [strong])
+  finished = run_to_end(edit race, [200])[0]
+  later = run_for(edit race, 5s, [30])[0]
   expect 0 < finished.rpm < 100 and 0 < later.rpm < 100
   expect finished.brake_command == 0 and later.brake_applied == 0
 }
 
 test "the order follows the riders as they pass each other" {
-  var race = Race.new(straight(5000, 50), [strong, strong, strong])
+  var race = line_up([Segment { meters: 5000, grade: 50 }], [strong, strong, strong])
   expect race.reports().map(bike => bike.place) == [1, 1, 1]
-  expect race.run_for(10s, [300, 200, 100]).map(bike => bike.place) == [1, 2, 3]
-  expect race.run_for(60s, [100, 200, 300]).map(bike => bike.place) == [3, 2, 1]
+  expect run_for(edit race, 10s, [300, 200, 100]).map(bike => bike.place) == [1, 2, 3]
+  expect run_for(edit race, 60s, [100, 200, 300]).map(bike => bike.place) == [3, 2, 1]
   expect race.order() == [2, 1, 0]
 }
 
 test "a dead heat shares a place, and the next place is skipped" {
-  var race = Race.new(straight(100), [strong, strong, strong, strong])
-  expect race.run_to_end([300, 100, 300, 600]).map(bike => bike.place) == [2, 4, 2, 1]
+  var race = line_up([Segment { meters: 100, grade: 0 }], [strong, strong, strong, strong])
+  expect run_to_end(edit race, [300, 100, 300, 600]).map(bike => bike.place) == [2, 4, 2, 1]
 }
 
 // Two riders on a 1 m course. One rolls off at 5 W, and the other waits and then sprints. Returns
 // their reports, in that order, if they finish in the same tick.
 fn photo_finish(wait: Int, sprint: Watts, sprinter: Size) -> (Report, Report)? {
-  var race = Race.new(straight(1), [strong, strong])
+  var race = line_up([Segment { meters: 1, grade: 0 }], [strong, strong])
   var reports = race.reports(), efforts: [Watts; 2] = [5, 5]
   while reports.all(bike => bike.finish is none) {
     efforts[sprinter] = if race.ticks < wait { 0 } else { sprint }
@@ -148,9 +136,9 @@ test "a finish within one tick goes to whoever reaches the line first, on either
 }
 
 test "a weaker rider can hold a wheel, on a lighter brake" {
-  var race = Race.new(straight(5000), [strong, strong])
-  _ = race.run_for(30s, [250, 245])
-  reports = race.run_for(4m, [250, 210])
+  var race = line_up([Segment { meters: 5000, grade: 0 }], [strong, strong])
+  _ = run_for(edit race, 30s, [250, 245])
+  reports = run_for(edit race, 4m, [250, 210])
   (leader, follower) = (reports[0], reports[1])
   expect 0 < leader.position - follower.position < 2 * meter
   expect leader.shelter == 0 and follower.shelter > 150
@@ -158,31 +146,31 @@ test "a weaker rider can hold a wheel, on a lighter brake" {
 }
 
 test "a rider who is dropped loses the shelter" {
-  var race = Race.new(straight(5000), [strong, strong])
-  expect race.run_for(3s, [300, 150])[1].shelter > 0
-  expect race.run_for(1m, [300, 150])[1].shelter == 0
+  var race = line_up([Segment { meters: 5000, grade: 0 }], [strong, strong])
+  expect run_for(edit race, 3s, [300, 150])[1].shelter > 0
+  expect run_for(edit race, 1m, [300, 150])[1].shelter == 0
 }
 
 test "riders who are side by side don't shelter each other" {
-  var race = Race.new(straight(5000), [strong, strong, strong])
-  expect race.run_for(10s, [200, 200, 200]).all(bike => bike.shelter == 0)
+  var race = line_up([Segment { meters: 5000, grade: 0 }], [strong, strong, strong])
+  expect run_for(edit race, 10s, [200, 200, 200]).all(bike => bike.shelter == 0)
 }
 
 test "a bunch gives more shelter than one rider, up to a limit" {
-  var race = Race.new(straight(5000), [strong, strong, strong, strong])
-  expect race.run_for(4s, [300, 300, 300, 200])[3].shelter == 400
+  var race = line_up([Segment { meters: 5000, grade: 0 }], [strong, strong, strong, strong])
+  expect run_for(edit race, 4s, [300, 300, 300, 200])[3].shelter == 400
 }
 
 test "a rider who has finished gives no shelter" {
-  var race = Race.new(straight(30), [strong, strong])
-  while race.reports()[0].finish is none { _ = race.run_for(tick_length, [300, 250]) }
+  var race = line_up([Segment { meters: 30, grade: 0 }], [strong, strong])
+  while race.reports()[0].finish is none { _ = run_for(edit race, tick_length, [300, 250]) }
   chaser = race.reports()[1]
   expect 25 * meter < chaser.position < 29 * meter and chaser.shelter == 0
 }
 
 test "a rider who is lapping another neither gives nor gets shelter" {
-  var race = Race.new(straight(50, laps: 100), [strong, strong])
-  var reports = race.run_for(10s, [400, 30])
+  var race = line_up([Segment { meters: 50, grade: 0 }], [strong, strong], laps: 100)
+  var reports = run_for(edit race, 10s, [400, 30])
   while reports[0].laps.completed < reports[1].laps.completed + 3 {
     race.tick([400, 30], edit reports)
     expect reports.all(bike => bike.shelter == 0)
@@ -191,15 +179,31 @@ test "a rider who is lapping another neither gives nor gets shelter" {
 
 test "a larger handicap isn't slower over rolling hills" {
   rollers = [Segment { meters: 50, grade: -80 }, Segment { meters: 50, grade: 80 }]
-  var weaker = Race.new(Course.new(rollers, laps: 5), [Rider { ..strong, handicap: 1033 }])
-  var stronger = Race.new(Course.new(rollers, laps: 5), [Rider { ..strong, handicap: 1034 }])
-  expect stronger.run_to_end([200])[0].laps.total < weaker.run_to_end([200])[0].laps.total
+  var weaker = line_up(rollers, [Rider { ..strong, handicap: 1033 }], laps: 5)
+  var stronger = line_up(rollers, [Rider { ..strong, handicap: 1034 }], laps: 5)
+  expect run_to_end(edit stronger, [200])[0].laps.total
+    < run_to_end(edit weaker, [200])[0].laps.total
+}
+
+// The rider is alone, and so has no wheel to follow or be caught by.
+test "one more watt is faster, over random hills" (seed: Int) {
+  set_time_limit(120s)
+  var rng = random.new(seed)
+  longest = rng.between(1, 40)
+  segments = List.filled_by(rng.between(2, 6), _ => {
+    Segment { meters: rng.between(1, longest), grade: rng.between(-200, 200) }
+  })
+
+  var weaker = line_up(segments, [strong], laps: rng.between(1, 5)), stronger = copy weaker
+  watts = rng.between(50, 1000)
+  expect run_to_end(edit stronger, [watts + 1])[0].laps.total
+    < run_to_end(edit weaker, [watts])[0].laps.total
 }
 
 test "a bike that's left to coast round a closed circuit comes to a stop" {
   ridges = [Segment { meters: 1, grade: -800 }, Segment { meters: 1, grade: 800 }]
-  var race = Race.new(Course.new(ridges, laps: 100_000), [strong])
-  _ = race.run_for(10s, [300])
-  coasted = race.run_for(10m, [0])[0]
+  var race = line_up(ridges, [strong], laps: 100_000)
+  _ = run_for(edit race, 10s, [300])
+  coasted = run_for(edit race, 10m, [0])[0]
   expect coasted.speed == 0 and coasted.finish is none
 }

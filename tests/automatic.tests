@@ -2,11 +2,9 @@
 
 import math { tau }
 import peloton { Race, Report, Rider, Segment, Shift, Watts, tick_length }
-import ./lone_rider { alone_on, ride, strong }
+import ./helpers { climb, flat, line_up, ride, steep, strong }
 
 const beginner = Rider { ..strong, chosen_cadence: 85 }
-const flat = Segment { meters: 2000, grade: 0 }
-const steep = Segment { meters: 2000, grade: 100 }
 
 // Each change of gear, as its tick and the new gear, for a ride that began in gear 13.
 fn shifts(history: [Report]) -> List<(Int, Int)> {
@@ -19,19 +17,8 @@ fn shifts(history: [Report]) -> List<(Int, Int)> {
   found
 }
 
-// A lone rider's report at each tick, as they give `high` and `low` by turns, for 24 ticks each.
-fn pulse(edit race: Race, high: Watts, low: Watts, time: Duration) -> List<Report> {
-  var reports = race.reports(), history = List<Report>()
-  for tick in 0..time / tick_length {
-    race.tick([if tick / 24 % 2 == 0 { high } else { low }], edit reports)
-    history.push(reports[0])
-  }
-
-  history
-}
-
 test "a cadence turns the automatic on from the present gear, and a shift turns it off" {
-  var race = alone_on([flat], Rider { ..strong, gear: 17 })
+  var race = line_up([flat], [Rider { ..strong, gear: 17 }])
   before = try ride(edit race, 250, 90s).last()
   expect before.chosen_cadence is none and before.brake_command == 28_340
 
@@ -46,7 +33,7 @@ test "a cadence turns the automatic on from the present gear, and a shift turns 
 }
 
 test "a shift that leaves the gear as it was still turns the automatic off" {
-  var race = alone_on([flat], Rider { ..beginner, gear: each(1, 21) })
+  var race = line_up([flat], [Rider { ..beginner, gear: each(1, 21) }])
   before = race.reports()[0]
   past_the_end = if before.gear == 1 { Shift.easier } else { Shift.harder }
   race.shift(0, each(past_the_end, :to_gear(before.gear)))
@@ -55,7 +42,7 @@ test "a shift that leaves the gear as it was still turns the automatic off" {
 }
 
 test "it shifts down for a climb, and not for a rider who has stopped pedaling" {
-  var race = alone_on([steep], beginner)
+  var race = line_up([steep], [beginner])
   history = ride(edit race, 150, 90s)
   last = try history.last()
   expect shifts(history) == [(250, 10), (300, 7), (350, 4), (950, 3)]
@@ -66,7 +53,7 @@ test "it shifts down for a climb, and not for a rider who has stopped pedaling" 
 }
 
 test "it leaves a rider in the gear that they shift to" {
-  var race = alone_on([steep], beginner)
+  var race = line_up([steep], [beginner])
   _ = ride(edit race, 150, 90s)
   race.shift(0, :harder)
   history = ride(edit race, 150, 30s)
@@ -76,7 +63,7 @@ test "it leaves a rider in the gear that they shift to" {
 }
 
 test "it doesn't pile up gears behind a low limit, or ahead of the motor" {
-  var race = alone_on([flat], Rider { ..beginner, brake_limit: 9000 })
+  var race = line_up([flat], [Rider { ..beginner, brake_limit: 9000 }])
   limited = ride(edit race, 250, 60s)
   expect (try limited.last()).rpm == 145
 
@@ -93,7 +80,7 @@ test "it follows the hills, changes no time, and stops at the finish" {
     Segment { meters: 300, grade: 80 },
     Segment { meters: 600, grade: -60 },
   ]
-  var race = alone_on(hills, Rider { ..beginner, brake_limit: 60_000 })
+  var race = line_up(hills, [Rider { ..beginner, brake_limit: 60_000 }])
   history = ride(edit race, 250, 240s)
   last = try history.last()
   expect shifts(history)[..6] == [(250, 14), (300, 16), (350, 18), (400, 21), (850, 20), (900, 19)]
@@ -101,12 +88,12 @@ test "it follows the hills, changes no time, and stops at the finish" {
   expect history.all(bike => bike.finish is none or bike.gear == 19)
   expect last.laps.total == 171_713_501us and last.rpm == 116
 
-  var by_hand = alone_on(hills, Rider { brake_limit: 60_000 })
+  var by_hand = line_up(hills, [Rider { brake_limit: 60_000 }])
   expect (try ride(edit by_hand, 250, 240s).last()).finish == last.finish
 }
 
 test "it keeps to the race's 50th ticks, and knows the rpm from before it was turned on" {
-  var race = alone_on([steep])
+  var race = line_up([steep], [strong])
   grinding = ride(edit race, 150, 90s + 49 * tick_length)
   race.shift(0, :automatic(85))
   history = grinding + ride(edit race, 150, tick_length)
@@ -117,7 +104,7 @@ test "it keeps to the race's 50th ticks, and knows the rpm from before it was tu
 }
 
 test "its average counts the ticks from before it was turned on" {
-  var race = alone_on([Segment { meters: 2000, grade: 60 }], Rider { ..strong, gear: 7 })
+  var race = line_up([climb], [Rider { ..strong, gear: 7 }])
   expect (try ride(edit race, 150, 9049 * tick_length).last()).rpm == 83
   var nearer = copy race
 
@@ -133,7 +120,7 @@ test "it settles on one gear under steady watts, and doesn't hunt" {
   set_time_limit(120s)
   road = Segment { meters: 50_000, grade: each(-30, 0, 60, 100) }
   (watts, cadence) = (each(75, 150, 300), each(60, 85, 95))
-  var race = alone_on([road], Rider { ..strong, chosen_cadence: cadence })
+  var race = line_up([road], [Rider { ..strong, chosen_cadence: cadence }])
   settled = try ride(edit race, watts, 3m).last()
   expect ride(edit race, watts, 1m).all(bike => bike.gear == settled.gear)
 
@@ -144,8 +131,8 @@ test "it settles on one gear under steady watts, and doesn't hunt" {
 
 test "it shifts once on a long climb, though the watts pulse" {
   var race =
-    alone_on([Segment { meters: 20_000, grade: 60 }], Rider { ..strong, chosen_cadence: 60 })
-  history = pulse(edit race, 500, 100, 5m)
+    line_up([Segment { meters: 20_000, grade: 60 }], [Rider { ..strong, chosen_cadence: 60 }])
+  history = ride(edit race, 500, 5m, dipping_to: 100)
   last = try history.last()
   expect shifts(history) == [(500, 16)]
   expect last.rpm == 60 and last.brake_command == 42_483 and last.position == 1_589_725_507
@@ -153,8 +140,8 @@ test "it shifts once on a long climb, though the watts pulse" {
 
 test "it settles on the flat, though the watts pulse" {
   var race =
-    alone_on([Segment { meters: 20_000, grade: 0 }], Rider { ..strong, chosen_cadence: 60 })
-  history = pulse(edit race, 450, 50, 5m)
+    line_up([Segment { meters: 20_000, grade: 0 }], [Rider { ..strong, chosen_cadence: 60 }])
+  history = ride(edit race, 450, 5m, dipping_to: 50)
   last = try history.last()
   expect shifts(history) == [(150, 16), (200, 19), (300, 21), (4600, 20)]
   expect last.rpm == 53 and last.brake_command == 39_764
@@ -175,7 +162,7 @@ test "it settles on one gear under the same pedaling, however the watts pulse wi
   set_time_limit(120s)
   road = Segment { meters: 50_000, grade: each(-30, 0, 60, 100) }
   (stroke, mean, cadence) = (each(Stroke.all), each(100, 250, 400), each(60, 70, 80, 95))
-  var race = alone_on([road], Rider { ..strong, chosen_cadence: cadence })
+  var race = line_up([road], [Rider { ..strong, chosen_cadence: cadence }])
   var reports = race.reports(), crank_turns = 0.0
   while race.elapsed() < 5m {
     gear = reports[0].gear
@@ -188,8 +175,8 @@ test "it settles on one gear under the same pedaling, however the watts pulse wi
 // The limit that README.md and NOTES.md give. Each shift keeps to the rules.
 test "it can still hunt under very hard pulses, when the average itself swings by 14 rpm" {
   var race =
-    alone_on([Segment { meters: 20_000, grade: 100 }], Rider { ..strong, chosen_cadence: 92 })
-  history = pulse(edit race, 900, 100, 5m)
+    line_up([Segment { meters: 20_000, grade: 100 }], [Rider { ..strong, chosen_cadence: 92 }])
+  history = ride(edit race, 900, 5m, dipping_to: 100)
   late = shifts(history).filter(((tick, _)) => tick > 24_000)
   expect late.size == 20
   for (tick, gear) in late {

@@ -1,16 +1,12 @@
 // Gears, as a rider feels them.
 
-import peloton { Course, Race, Report, Rider, Segment, tick_length }
-import ./lone_rider { alone_on, ride, strong, swing }
-
-const flat = Segment { meters: 2000, grade: 0 }
-const climb = Segment { meters: 2000, grade: 60 }
-const steep = Segment { meters: 2000, grade: 100 }
+import peloton { Report, Rider, Segment, tick_length }
+import ./helpers { climb, flat, line_up, ride, steep, strong, swing }
 
 test "an easier gear spins up a climb, and gets just as far" {
   (rider, gear, rpm, command) =
     each((strong, 13, 48, 28_764), (Rider { ..strong, gear: 7 }, 7, 83, 14_382))
-  var race = alone_on([climb], rider)
+  var race = line_up([climb], [rider])
   last = try ride(edit race, 150, 90s).last()
   expect last.gear == gear and last.rpm == rpm and last.brake_command == command
   expect last.position == 253_893_369
@@ -19,20 +15,20 @@ test "an easier gear spins up a climb, and gets just as far" {
 test "a gear scales the road, but not the least load or the limit" {
   (gear, brake_limit, rpm, command) =
     each((17, 100_000, 77, 28_340), (1, 100_000, 116, 15_724), (21, 20_000, 100, 20_000))
-  var race = alone_on([flat], Rider { brake_limit, gear })
+  var race = line_up([flat], [Rider { brake_limit, gear }])
   last = try ride(edit race, 250, 90s).last()
   expect last.rpm == rpm and last.brake_command == command and last.position == 834_346_923
 }
 
 test "a gear scales the road after the handicap and the easing below 40 rpm" {
   (gear, rpm, command) = each((13, 37, 25_017), (17, 29, 31_848))
-  var race = alone_on([steep], Rider { ..strong, handicap: 1500, gear })
+  var race = line_up([steep], [Rider { ..strong, handicap: 1500, gear }])
   last = try ride(edit race, 100, 90s).last()
   expect last.rpm == rpm and last.brake_command == command
 }
 
 test "a shift shows at once, and changes the command at the next tick" {
-  var race = alone_on([flat], Rider { ..strong, gear: 17 })
+  var race = line_up([flat], [Rider { ..strong, gear: 17 }])
   before = try ride(edit race, 250, 90s).last()
   race.shift(0, :to_gear(20))
   expect race.reports() == [Report { ..before, gear: 20 }]
@@ -46,14 +42,14 @@ test "a shift shows at once, and changes the command at the next tick" {
 
 test "a shift moves one gear, and stays at either end" {
   (gear, easier, harder) = each((1, 1, 2), (13, 12, 14), (21, 20, 21))
-  var race = Race.new(Course.new([flat]), List.filled(3, Rider { ..strong, gear }))
+  var race = line_up([flat], List.filled(3, Rider { ..strong, gear }))
   race.shift(0, :easier)
   race.shift(2, :harder)
   expect race.reports().map(bike => bike.gear) == [easier, gear, harder]
 }
 
 test "a finisher can shift, and still has just their least load" {
-  var race = alone_on([Segment { meters: 1, grade: 0 }])
+  var race = line_up([Segment { meters: 1, grade: 0 }], [strong])
   _ = ride(edit race, 250, 60s)
   var unshifted = copy race
   gear = each(1, 21)
@@ -68,7 +64,7 @@ test "the brake settles under steady watts, in the easiest gear and the hardest"
   set_time_limit(120s)
   road = Segment { meters: 50_000, grade: each(-80, 0, 100) }
   watts = each(40, 250, 700)
-  var race = alone_on([road], Rider { ..strong, gear: each(1, 21) })
+  var race = line_up([road], [Rider { ..strong, gear: each(1, 21) }])
   _ = ride(edit race, watts, 4m)
   expect swing(ride(edit race, watts, 20s)) <= 5
 }

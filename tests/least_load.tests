@@ -1,7 +1,7 @@
 // The least load, which keeps the pedals from running away above 100 rpm.
 
 import peloton { Rider, Segment, tick_length }
-import ./lone_rider { alone_on, ride, strong, swing }
+import ./helpers { climb, line_up, ride, strong, swing }
 
 const sprint = [Segment { meters: 300, grade: 0 }]
 const drop = Segment { meters: 2000, grade: -80 }
@@ -9,7 +9,7 @@ const drop = Segment { meters: 2000, grade: -80 }
 fn is_about(torque: Int, expected: Int) -> Bool { (torque - expected).abs() <= 50 }
 
 test "a sprinter who holds 700 W over the line keeps their brake" {
-  var race = alone_on(sprint)
+  var race = line_up(sprint, [strong])
   finished = ride(edit race, 700, 60s).filter(bike => bike.finish is not none)
   expect race.is_over() and finished[0].laps.total == 26_327_633us
   expect finished.all(bike => bike.rpm == 141 and is_about(bike.brake_command, 40_560))
@@ -17,7 +17,7 @@ test "a sprinter who holds 700 W over the line keeps their brake" {
 
 test "a low limit cuts the least load, and lets the pedals spin" {
   (limit, rpm) = each((9000, 238), (0, 271))
-  var race = alone_on(sprint, Rider { brake_limit: limit })
+  var race = line_up(sprint, [Rider { brake_limit: limit }])
   history = ride(edit race, 700, 60s)
   last = try history.last()
   expect history.all(bike => bike.brake_command <= limit)
@@ -25,14 +25,14 @@ test "a low limit cuts the least load, and lets the pedals spin" {
 }
 
 test "a finisher's brake is released within a second of when they stop pedaling" {
-  var race = alone_on(sprint)
+  var race = line_up(sprint, [strong])
   _ = ride(edit race, 700, 40s)
   expect (try ride(edit race, 0, 1s).last()).brake_command == 0
   expect ride(edit race, 0, 60s).all(bike => bike.brake_command == 0)
 }
 
 test "250 W over a crest into a drop stays within 116 rpm, and goes just as far" {
-  var race = alone_on([Segment { meters: 200, grade: 60 }, drop])
+  var race = line_up([Segment { meters: 200, grade: 60 }, drop], [strong])
   history = ride(edit race, 250, 120s)
   last = try history.last()
   expect history.all(bike => bike.rpm <= 116)
@@ -40,14 +40,14 @@ test "250 W over a crest into a drop stays within 116 rpm, and goes just as far"
 }
 
 test "a handicap doesn't scale the least load" {
-  var race = alone_on([drop], Rider { ..strong, handicap: each(1000, 4000) })
+  var race = line_up([drop], [Rider { ..strong, handicap: each(1000, 4000) }])
   _ = ride(edit race, 250, 30s)
   settled = ride(edit race, 250, 30s)
   expect settled.all(bike => bike.rpm == 116 and is_about(bike.brake_command, 15_720))
 }
 
 test "a climb below 100 rpm is braked by the road alone" {
-  var race = alone_on([Segment { meters: 2000, grade: 60 }])
+  var race = line_up([climb], [strong])
   history = ride(edit race, 150, 90s)
   last = try history.last()
   expect history.all(bike => bike.rpm < 100)
@@ -67,14 +67,14 @@ test "the brake settles under steady watts, from below and from above" {
   )
 
   watts = each(40, 220, 250, 700, 1500, 2400, 3000)
-  var race = alone_on([road], Rider { ..strong, handicap: each(1000, 4000) })
+  var race = line_up([road], [Rider { ..strong, handicap: each(1000, 4000) }])
   _ = ride(edit race, each(0, 3000), 15s)
   _ = ride(edit race, watts, 4m)
   expect swing(ride(edit race, watts, 20s)) <= 1
 }
 
 test "a sudden sprint overshoots for a few seconds, and doesn't start the brake hunting" {
-  var race = alone_on([Segment { meters: 1, grade: 0 }])
+  var race = line_up([Segment { meters: 1, grade: 0 }], [strong])
   _ = ride(edit race, 100, 30s)
   expect ride(edit race, 1000, 15s).map(bike => bike.rpm).max() == 199
 
@@ -84,7 +84,7 @@ test "a sudden sprint overshoots for a few seconds, and doesn't start the brake 
 }
 
 test "a raised limit brings the least load at once, up to that limit" {
-  var race = alone_on(sprint, Rider { brake_limit: 9000 })
+  var race = line_up(sprint, [Rider { brake_limit: 9000 }])
   _ = ride(edit race, 700, 60s)
   limit = each(5000, 9000, 60_000, 100_000)
   race.set_brake_limit(0, limit)
@@ -93,7 +93,7 @@ test "a raised limit brings the least load at once, up to that limit" {
 }
 
 test "a raised limit brings no more than the least load, until the next tick" {
-  var race = alone_on([Segment { meters: 2000, grade: 60 }], Rider { brake_limit: 9000 })
+  var race = line_up([climb], [Rider { brake_limit: 9000 }])
 
   // By hand, against 9 N m, 100 W is 81.6 rpm and 175 W is 118.4 rpm.
   (watts, rpm, command) = each((100, 82, 9000), (175, 118, 18_400))

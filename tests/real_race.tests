@@ -103,27 +103,6 @@ test "a bunch agrees with the plain version as it rides past leaders who withdra
   expect reached.bunched > 1m
 }
 
-// The finishing time of a rider who is alone, and so has no wheel to follow or be caught by.
-fn time_trial(course: Course, watts: Watts) -> Duration {
-  var race = Race.new(course, [Rider { brake_limit: 100_000 }])
-  var reports = race.reports()
-  while not race.is_over() { race.tick([watts], edit reports) }
-  reports[0].laps.total
-}
-
-test "one more watt is faster, over random hills" (seed: Int) {
-  set_time_limit(120s)
-  var rng = random.new(seed)
-  longest = rng.between(1, 40)
-  segments = List.filled_by(rng.between(2, 6), _ => {
-    Segment { meters: rng.between(1, longest), grade: rng.between(-200, 200) }
-  })
-
-  course = Course.new(segments, laps: rng.between(1, 5))
-  watts = rng.between(50, 1000)
-  expect time_trial(course, watts + 1) < time_trial(course, watts)
-}
-
 test "a few riders agree with the plain version over random long slopes" (seed: Int) {
   set_time_limit(120s)
   var rng = random.new(seed)

@@ -1,23 +1,13 @@
 // Riders who leave the race.
 
-import peloton { Course, Race, Report, Rider, Segment, Watts, meter, tick_length }
-import ./lone_rider { alone_on, ride, strong }
-
-fn line_up(size: Size, meters: Int, grade: Int = 0, laps: Int = 1) -> Race {
-  Race.new(Course.new([Segment { meters, grade }], laps), List.filled(size, strong))
-}
-
-fn run_for(edit race: Race, time: Duration, efforts: [Watts]) -> List<Report> {
-  var reports = race.reports()
-  for _ in 0..time / tick_length { race.tick(efforts, edit reports) }
-  reports
-}
+import peloton { Race, Report, Rider, Segment, meter, tick_length }
+import ./helpers { climb, flat, line_up, ride, run_for, run_to_end, steep, strong }
 
 fn places(race: Race) -> List<Int> { race.reports().map(bike => bike.place) }
 
 // Bike 1 has ridden one of two laps, and bike 0 is well ahead.
 fn after_80_seconds() -> Race {
-  var race = line_up(2, 500, laps: 2)
+  var race = line_up([Segment { meters: 500, grade: 0 }], [strong, strong], laps: 2)
   _ = run_for(edit race, 80s, [300, 150])
   race
 }
@@ -25,7 +15,7 @@ fn after_80_seconds() -> Race {
 fn won_after_a_withdrawal() -> Race {
   var race = after_80_seconds()
   race.withdraw(1)
-  while not race.is_over() { _ = run_for(edit race, tick_length, [300, 20]) }
+  _ = run_to_end(edit race, [300, 20])
   race
 }
 
@@ -64,7 +54,7 @@ test "withdrawing a finisher, or a rider who has withdrawn, changes nothing" {
 }
 
 test "withdrawn riders are placed last, by how far they rode" {
-  var race = line_up(3, 2000, grade: 60)
+  var race = line_up([climb], [strong, strong, strong])
   _ = run_for(edit race, 60s, [250, 200, 100])
   race.withdraw(0)
   expect places(race) == [3, 1, 2] and race.order() == [1, 2, 0] and not race.is_over()
@@ -75,8 +65,7 @@ test "withdrawn riders are placed last, by how far they rode" {
 }
 
 test "a withdrawn rider spins their legs out, and only the caller shifts for them" {
-  var race =
-    alone_on([Segment { meters: 2000, grade: 100 }], Rider { ..strong, chosen_cadence: 85 })
+  var race = line_up([steep], [Rider { ..strong, chosen_cadence: 85 }])
   climbing = try ride(edit race, 150, 90s).last()
   expect climbing.gear == 3 and climbing.brake_command == 13_094
 
@@ -93,7 +82,7 @@ test "a withdrawn rider spins their legs out, and only the caller shifts for the
 }
 
 test "riders can withdraw on the start line" {
-  var race = line_up(3, 500)
+  var race = line_up([Segment { meters: 500, grade: 0 }], [strong, strong, strong])
   race.withdraw(0)
   race.withdraw(2)
   expect places(race) == [2, 1, 2]
@@ -106,7 +95,7 @@ test "riders can withdraw on the start line" {
 }
 
 test "a withdrawn rider's brake keeps their least load, up to their limit" {
-  var race = alone_on([Segment { meters: 2000, grade: 0 }], Rider { ..strong, gear: 15 })
+  var race = line_up([flat], [Rider { ..strong, gear: 15 }])
   racing = try ride(edit race, 300, 60s).last()
   race.withdraw(0)
   command = race.reports()[0].brake_command
@@ -121,7 +110,7 @@ test "a withdrawn rider's brake keeps their least load, up to their limit" {
 }
 
 test "a rider who withdraws gives no shelter from then on, even as they're passed" {
-  var race = line_up(2, 5000)
+  var race = line_up([Segment { meters: 5000, grade: 0 }], [strong, strong])
   follower = run_for(edit race, 3s, [300, 150])[1]
   race.withdraw(0)
   expect follower.shelter > 0
@@ -133,7 +122,7 @@ test "a rider who withdraws gives no shelter from then on, even as they're passe
 }
 
 test "a rider who withdraws gets no shelter, at once or as they're passed" {
-  var race = line_up(3, 2000)
+  var race = line_up([flat], [strong, strong, strong])
   expect run_for(edit race, 10s, [260, 230, 200]).map(bike => bike.shelter) == [0, 273, 400]
   race.withdraw(1)
   expect race.reports().map(bike => bike.shelter) == [0, 0, 161]
@@ -148,7 +137,7 @@ test "a rider who withdraws gets no shelter, at once or as they're passed" {
 }
 
 test "withdrawn riders who are level have the same report, as a racer rides away" {
-  var race = line_up(3, 500)
+  var race = line_up([Segment { meters: 500, grade: 0 }], [strong, strong, strong])
   race.withdraw(0)
   race.withdraw(2)
   reports = run_for(edit race, 2s, [20, 100, 20])
@@ -156,7 +145,7 @@ test "withdrawn riders who are level have the same report, as a racer rides away
 }
 
 test "a rider who withdraws a tick from the line never finishes, even downhill" {
-  var race = line_up(1, 100, grade: -100), last = copy race
+  var race = line_up([Segment { meters: 100, grade: -100 }], [strong]), last = copy race
   while not race.is_over() {
     last = copy race
     _ = ride(edit race, 300, tick_length)
