@@ -292,11 +292,13 @@ pub fn limits_and_gears_do_not_change_the_race(
   }
 
   proof alike_races_have_one_pack(race, other)
-  proof_only(race.reports().map(without_pedals) == other.reports().map(without_pedals))
+  proof_only(
+    race.reports().map(without_pedals_or_gears) == other.reports().map(without_pedals_or_gears)
+  )
 }
 
-spec fn without_pedals(report: Report) -> Report {
-  Report { ..report, brake_command: 0, brake_applied: 0, rpm: 0, gear: 1, chosen_cadence: none }
+spec fn without_pedals_or_gears(report: Report) -> Report {
+  Report { ..report, brake_command: 0, brake_applied: 0, rpm: 0, gear: 13, chosen_cadence: none }
 }
 
 fn tick_alike(edit race: Race, edit other: Race, efforts: [Watts]) {

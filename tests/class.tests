@@ -169,7 +169,7 @@ test "brake limits change nothing but the pedals, and the gears that the automat
     == without_automatic_gears(class.run()).map(without_pedals)
 }
 
-fn without_gears(reports: [Report]) -> List<Report> {
+fn without_pedals_or_gears(reports: [Report]) -> List<Report> {
   without_pedals(reports).map(report => Report { ..report, gear: 13, chosen_cadence: none })
 }
 
@@ -182,5 +182,5 @@ test "gears and shifts change nothing but the pedals" (seed: Int) {
     intervals: class.intervals.map(each => Interval { ..each, shifts: [] }),
   }
 
-  expect fixed.run().map(without_pedals) == class.run().map(without_gears)
+  expect fixed.run().map(without_pedals) == class.run().map(without_pedals_or_gears)
 }
