@@ -3,6 +3,29 @@ import ./tests/helpers { line_up, run_for, run_to_end, strong }
 
 expect line_up([Segment { meters: 100, grade: 0 }], []) fails :no_riders
 
+// The message that a call fails with, if it does.
+fn refusal(call: fn() fails CourseError | RaceError) -> Text? {
+  call() catch e { return "{e}" }
+  none
+}
+
+test "a race's refusals say what was wrong" {
+  var race = line_up([Segment { meters: 100, grade: 0 }], [strong])
+  var reports = race.reports()
+  expect refusal(() => { _ = Race.new(race.course, []) }) == "a race needs at least one rider"
+  expect refusal(() => race.withdraw(3)) == "there's no bike 3 in this race"
+  expect refusal(() => race.tick([200, 200], edit reports))
+    == "a tick needs one effort and one report for each bike"
+}
+
+test "a course's refusals say what was wrong" {
+  longest = [Segment { meters: 2_305_843_009_213, grade: 0 }]
+  expect refusal(() => { _ = Course.new([]) }) == "a course needs at least one segment"
+  expect refusal(() => { _ = Course.new(longest, laps: 0) }) == "a course needs at least one lap"
+  expect refusal(() => { _ = Course.new(longest, laps: 2) })
+    == "a course can't be longer than 2305843009213 meters in all"
+}
+
 test "a call that's refused changes nothing" {
   var race = line_up([Segment { meters: 100, grade: 0 }], [strong, strong])
   var reports = run_for(edit race, 1s, [200, 200])
@@ -39,6 +62,24 @@ test "a wall is felt only up to each rider's limit" {
   expect race.reports()[1].brake_command == 5000
   expect run_for(edit race, tick_length, [400, 400]).map(bike => bike.brake_command)
     == [15_000, 5000]
+}
+
+test "the motor takes 10 seconds to follow a limit from the top down to 0" {
+  var race = line_up([Segment { meters: 2000, grade: 300 }], [strong])
+  loaded = run_for(edit race, 30s, [1000])[0]
+  expect loaded.brake_command == 100_000 and loaded.brake_applied == 100_000
+
+  race.set_brake_limit(0, 0)
+  expect race.reports() == [Report { ..loaded, brake_command: 0 }]
+  expect run_for(edit race, 999 * tick_length, [1000])[0].brake_applied == 100
+  expect run_for(edit race, tick_length, [1000])[0].brake_applied == 0
+}
+
+test "a bike waits at the top of a descent until it's pedaled, and then coasts" {
+  var race = line_up([Segment { meters: 2000, grade: -60 }], [strong])
+  expect run_for(edit race, 10s, [0])[0].position == 0
+  expect run_for(edit race, tick_length, [1])[0].position == 158
+  expect run_for(edit race, 999 * tick_length, [0])[0].position == 26_865_210
 }
 
 test "a rider who stops on a climb has a light brake to start again with" {
@@ -78,6 +119,17 @@ test "a finisher stays on the line, and their brake has just the least load" {
   expect later.position == 50 * meter and later.speed == 0
   expect later.finish == finished.finish and later.laps == finished.laps
   expect finished.rpm == 110 and finished.brake_command == 9928
+}
+
+test "the grade starts again with each lap, but a finisher keeps that of the last slope" {
+  lap = [Segment { meters: 30, grade: 0 }, Segment { meters: 20, grade: 60 }]
+  var race = line_up(lap, [strong], laps: 2)
+  racing = run_for(edit race, 12s, [250])[0]
+  expect racing.laps.completed == 1 and racing.grade == 0
+
+  finished = run_for(edit race, 15s, [250])[0]
+  expect (try finished.finish).time() == 18_099_964us and finished.grade == 60
+  expect finished.brake_command == 15_724 and finished.rpm == 116
 }
 
 test "a finisher's brake is released at 100 rpm or below" {
@@ -135,6 +187,16 @@ test "a finish within one tick goes to whoever reaches the line first, on either
   expect won_from_behind > 0 and held_on > 0
 }
 
+test "two finishers can show the same time, and have different places" {
+  var race =
+    line_up([Segment { meters: 1, grade: 0 }], [strong, Rider { ..strong, handicap: 1007 }])
+  expect run_for(edit race, 67 * tick_length, [288, 286]).all(bike => bike.finish is none)
+
+  reports = run_for(edit race, tick_length, [288, 286])
+  expect race.is_over() and reports.all(bike => bike.laps.total == 676_875us)
+  expect reports.map(bike => bike.place) == [2, 1] and race.order() == [1, 0]
+}
+
 test "a weaker rider can hold a wheel, on a lighter brake" {
   var race = line_up([Segment { meters: 5000, grade: 0 }], [strong, strong])
   _ = run_for(edit race, 30s, [250, 245])
@@ -166,6 +228,22 @@ test "a rider who has finished gives no shelter" {
   while race.reports()[0].finish is none { _ = run_for(edit race, tick_length, [300, 250]) }
   chaser = race.reports()[1]
   expect 25 * meter < chaser.position < 29 * meter and chaser.shelter == 0
+}
+
+test "a rider who has merely stopped is still racing, and gives and gets shelter" {
+  var race = line_up([Segment { meters: 500, grade: 100 }], [strong, strong])
+  _ = run_for(edit race, 3s, [200, 0])
+  reports = run_for(edit race, 7s, [0, 0])
+  expect reports[0].speed == 0 and reports[0].position == 7_295_320 and not race.is_over()
+  expect reports[1].position == 0 and reports[1].shelter == 101
+}
+
+test "shelter carries on across the lap line" {
+  var race = line_up([Segment { meters: 50, grade: 0 }], [strong, strong], laps: 2)
+  reports = run_for(edit race, 10s, [260, 230])
+  expect reports[0].laps.completed == 1 and reports[0].position == 50_577_530
+  expect reports[1].laps.completed == 0 and reports[1].position == 47_883_135
+  expect reports[1].shelter == 273
 }
 
 test "a rider who is lapping another neither gives nor gets shelter" {

@@ -92,6 +92,18 @@ test "it follows the hills, changes no time, and stops at the finish" {
   expect (try ride(edit by_hand, 250, 240s).last()).finish == last.finish
 }
 
+test "it doesn't shift in the very tick that a rider finishes in" {
+  var race = line_up([Segment { meters: 13, grade: 0 }], [beginner])
+  finished = try ride(edit race, 250, 400 * tick_length).last()
+  expect (try finished.finish).time() == 3_995_162us
+  expect finished.gear == 18 and finished.brake_command == 5572
+
+  var longer = line_up([Segment { meters: 14, grade: 0 }], [beginner])
+  history = ride(edit longer, 250, 400 * tick_length)
+  expect history[398].gear == 18 and history[399].gear == 21
+  expect history[399].brake_command == 27_752
+}
+
 test "it keeps to the race's 50th ticks, and knows the rpm from before it was turned on" {
   var race = line_up([steep], [strong])
   grinding = ride(edit race, 150, 90s + 49 * tick_length)
