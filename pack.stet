@@ -35,18 +35,12 @@ internal fn Pack.update(edit self, bikes: [Bike]) {
   proved require finishers_are_in_front(bikes)
   claim @order.size == bikes.size
   claim @describes(spots(bikes))
-  claim are_fair(@places, bikes)
-  claim every number, bike in bikes { @shelters[number] == 0 or is_following(bike, bikes) }
 
   sort(edit @order, bikes)
   assign_places(edit @places, @order, bikes)
 
   // Those who have withdrawn get no shelter. They're listed last, so they give none either.
   for rank, number in @order {
-    invariant every done in @order[..rank] {
-      @shelters[done] == 0 or is_following(bikes[done], bikes)
-    }
-
     invariant every done in @order[..rank] {
       @shelters[done] == shelter_among(spots(bikes)[done], spots(bikes))
     }
@@ -90,7 +84,6 @@ fn sort(edit order: [Size], bikes: [Bike]) {
 fn assign_places(edit places: [Int], order: [Size], bikes: [Bike]) {
   proved require places.size == bikes.size and order.size == bikes.size
   proved require lists_everyone(order) and is_in_order(order, bikes)
-  claim are_fair(places, bikes)
   claim every number, spot in spots(bikes) { places[number] == place_among(spot, spots(bikes)) }
   claim every j in 0..order.size {
     every i in 0..j { places[order[i]] <= places[order[j]] }
@@ -104,22 +97,13 @@ fn assign_places(edit places: [Int], order: [Size], bikes: [Bike]) {
       places[order[i]] == place_among(spots(bikes)[order[i]], spots(bikes))
     }
 
-    invariant every i in 0..rank {
-      every j in 0..rank {
-        (places[order[i]] < places[order[j]])
-          == (bikes[order[i]].standing() > bikes[order[j]].standing())
-      }
+    invariant every j in 0..rank {
+      every i in 0..j { places[order[i]] <= places[order[j]] }
     }
 
     proof place_follows_rank(order, bikes, rank)
     if rank > 0 and bikes[order[rank - 1]].is_ahead_of(bikes[number]) { place = rank + 1 }
     places[number] = place
-  }
-
-  prove every a in bikes {
-    every b in bikes { (a.standing() > b.standing()) == leads(a.spot(), b.spot()) }
-  } by {
-    standing_is_the_lead(a, b)
   }
 }
 
@@ -128,7 +112,6 @@ fn shelter_behind(ahead: [Size], follower: Bike, bikes: [Bike]) -> Shelter {
   proved require is_in_order(ahead, bikes)
   proved require every number in ahead { not bikes[number].has_withdrawn }
   claim result == min(400, total_shelter(ahead, follower, bikes))
-  claim result == 0 or is_following(follower, bikes)
 
   var total: Shelter = 0
   for rank, number in reverse ahead {
@@ -152,18 +135,9 @@ internal spec fn Pack.describes(self, field: [Spot]) -> Bool {
   field.size == @order.size
     and (every number, spot in field { @places[number] == place_among(spot, field) })
     and (every number, spot in field { @shelters[number] == shelter_among(spot, field) })
-    and withdrawn_are_last(@places, field)
     and every j in 0..@order.size {
       every i in 0..j { @places[@order[i]] <= @places[@order[j]] }
     }
-}
-
-spec fn withdrawn_are_last(places: [Int], field: [Spot]) -> Bool {
-  places.size == field.size and every a in 0..field.size {
-    every b in 0..field.size {
-      if field[b].has_withdrawn and not field[a].has_withdrawn { places[a] < places[b] }
-    }
-  }
 }
 
 internal spec fn place_among(spot: Spot, field: [Spot]) -> Int {
@@ -171,7 +145,7 @@ internal spec fn place_among(spot: Spot, field: [Spot]) -> Int {
 }
 
 internal spec fn shelter_among(spot: Spot, field: [Spot]) -> Int {
-  if spot.has_withdrawn { return 0 }
+  if not spot.is_racing() { return 0 }
   min(400, field.sum(other => shelter_from(other, spot.position)))
 }
 
@@ -198,19 +172,5 @@ spec fn is_in_order(order: [Size], bikes: [Bike]) -> Bool {
 spec fn finishers_are_in_front(bikes: [Bike]) -> Bool {
   every finisher in bikes {
     finisher.finish is none or every other in bikes { other.position <= finisher.position }
-  }
-}
-
-internal spec fn are_fair(places: [Int], bikes: [Bike]) -> Bool {
-  places.size == bikes.size and every a in 0..bikes.size {
-    every b in 0..bikes.size {
-      (places[a] < places[b]) == leads(bikes[a].spot(), bikes[b].spot())
-    }
-  }
-}
-
-internal spec fn is_following(follower: Bike, bikes: [Bike]) -> Bool {
-  any other in bikes {
-    other.spot().is_racing() and 0 < other.position - follower.position < shelter_range
   }
 }

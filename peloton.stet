@@ -3,6 +3,9 @@
 //
 // Make a Race from a Course and its Riders, and call `tick` every 10 ms with each rider's watts.
 // All of the state is in integers, so the same efforts give the same race on every machine.
+//
+// The claims on `reports` say what's true at any moment, and those on each call say what it
+// changes. proved.stet has the rules that follow from them.
 
 pub module
 
@@ -120,6 +123,8 @@ pub fn Race.new(take course: Course, riders: [Rider]) -> Race fails RaceError {
 // A new list with a report for each bike. Make one before the race, and pass it to every tick.
 pub fn Race.reports(self) -> List<Report> {
   claim result.size == @bikes.size
+
+  // Brakes. None is ever commanded above its rider's chosen limit.
   claim every number, bike in result { bike.brake_command <= @limits()[number] }
 
   // Fast pedals are always held back, as far as the limit allows. These go by the cadence that's
@@ -133,41 +138,32 @@ pub fn Race.reports(self) -> List<Report> {
     bike.spot().is_racing() or bike.brake_command <= max(1000 * (bike.rpm - 100) + 500, 0)
   }
 
-  // A place is one more than the number of riders who are ahead.
+  // Shelter. It's the total from the riders who are racing close ahead, up to 40%. A rider who has
+  // finished or withdrawn gets none.
+  claim every bike in result {
+    total = result.sum(other => shelter_from(other.spot(), bike.position))
+    bike.shelter == if bike.spot().is_racing() { min(400, total) } else { 0 }
+  }
+
+  // Places. Each is one more than the number of riders who are ahead.
   claim every bike in result {
     bike.place == 1 + result.count(other => leads(other.spot(), bike.spot()))
   }
 
-  // However far a withdrawn rider had got, they're placed behind everyone who hasn't withdrawn.
+  // Riding. The grade is the course's own, and a rider who has withdrawn stands still.
   claim every bike in result {
-    every other in result {
-      if other.has_withdrawn and not bike.has_withdrawn { bike.place < other.place }
-    }
+    bike.finish is not none or bike.grade == @course.grade_at(bike.position)
   }
 
   claim every bike in result {
     if bike.has_withdrawn { bike.speed == 0 and bike.finish is none }
   }
 
-  // A rider who has left the road, by finishing or by withdrawing, is sheltered by nobody.
-  claim every bike in result { bike.spot().is_racing() or bike.shelter == 0 }
-
-  // Unless a rider has withdrawn, their shelter is the total from the riders who are racing close
-  // ahead, up to 40%, and no others.
-  claim every bike in result {
-    bike.has_withdrawn
-      or bike.shelter == min(400, result.sum(other => shelter_from(other.spot(), bike.position)))
-  }
-
-  // Every lap that's been ridden is counted, and the last one ends at the finishing time.
+  // Times. Every lap that's been ridden is counted, and the last one ends at the finishing time.
   claim every bike in result {
     bike.laps.completed == bike.position / @course.lap_length
       and (bike.finish is not none) == (bike.position == @course.length)
       and if bike.finish is some(crossing) { bike.laps.total == crossing.time() }
-  }
-
-  claim every bike in result {
-    bike.finish is not none or bike.grade == @course.grade_at(bike.position)
   }
 
   List.filled_by(
@@ -184,87 +180,54 @@ pub fn Race.tick(edit self, efforts: [Watts], edit reports: [Report]) fails Race
   claim terminates
   claim fails == (efforts.size != @bikes.size or reports.size != @bikes.size)
 
+  // So all that's claimed of `reports` holds after each tick. The rest is what a tick changes.
+  claim if succeeds { reports == @reports() } else { self == old self and reports == old reports }
+  claim if succeeds { @ticks == old @ticks + 1 }
+  claim @course == old @course
+  claim @limits() == (old self).limits() and @handicaps() == (old self).handicaps()
+
   spec before = (old self).reports()
 
-  // So all that's claimed of `reports` holds after each tick.
-  claim if succeeds { reports == @reports() } else { self == old self and reports == old reports }
-
-  // No brake is commanded above its rider's limit.
-  claim @limits() == (old self).limits()
-  claim if succeeds {
-    every number, bike in reports { bike.brake_command <= @limits()[number] }
-  }
-
-  // Up to that limit it's commanded the larger of what the road asks in its gear and the least
-  // load, and its motor follows the last command.
+  // Brakes. Up to its limit, each is commanded the larger of what the road asks in its gear and the
+  // least load. Its motor follows the last command.
   claim if succeeds {
     every number, bike in reports {
+      was = before[number]
       asked = max(@bikes[number].road_torque(bike.shelter), @bikes[number].least_torque())
       bike.brake_command == min(asked, @limits()[number])
-        and bike.brake_applied
-          == motor_after(before[number].brake_applied, before[number].brake_command)
+        and bike.brake_applied == motor_after(was.brake_applied, was.brake_command)
     }
   }
 
-  // A gear changes only as the automatic's rules say. proved.stet shows what that means to a rider.
+  // Gears. One changes only as the automatic's rules say.
   claim if succeeds {
     every number, was in old @bikes { @bikes[number].has_shifted(was, efforts[number], @ticks) }
   }
 
-  // One rider is placed above another exactly when they're ahead, whatever their bike numbers.
-  claim if succeeds {
-    every a in reports {
-      every b in reports { (a.place < b.place) == leads(a.spot(), b.spot()) }
-    }
-  }
-
-  // Nobody is sheltered unless a rider who is still racing is ahead of them by less than 10 m.
-  claim if succeeds {
-    every bike in reports {
-      bike.shelter == 0 or any other in reports {
-        other.spot().is_racing() and 0 < other.position - bike.position < 10 * meter
-      }
-    }
-  }
-
-  // Each rider goes as far as their own watts take them, and finishes in the tick that gets them to
-  // the line, at the exact fraction of it.
-  claim @course == old @course and @handicaps() == (old self).handicaps()
-  claim if succeeds { @ticks == old @ticks + 1 }
+  // Riding. Each rider goes as far as their own watts take them. A lap or a finish is timed at the
+  // exact fraction of the tick that gets them to the line.
   claim if succeeds {
     every number, bike in reports {
-      stride = (old @bikes)[number].stride(efforts[number], before[number].shelter, @course)
-      has_ridden(before[number].spot(), bike.spot(), stride, old @ticks, @course)
-        and has_timed(
-          before[number].laps,
-          bike.laps,
-          before[number].position,
-          stride,
-          old @ticks,
-          @course,
-        )
+      was = before[number]
+      stride = (old @bikes)[number].stride(efforts[number], was.shelter, @course)
+      has_ridden(was.spot(), bike.spot(), stride, old @ticks, @course)
+        and has_timed(was.laps, bike.laps, was.position, stride, old @ticks, @course)
         and bike.speed == if bike.finish is none { stride / 10 } else { 0 }
     }
   }
 
-  // Each rider pays for just the height and the distance that they rode, wherever a slope changes.
+  // They pay for just the height and the distance that they rode, wherever a slope changes.
   claim if succeeds {
     every number, was in old @bikes {
       @bikes[number].has_paid_for_the_road(was, efforts[number], before[number].shelter, @course)
     }
   }
 
-  // Only the caller withdraws a rider, and there's no way back.
-  claim if succeeds {
-    every number, bike in reports { bike.has_withdrawn == before[number].has_withdrawn }
-  }
-
-  // A bike is stepped by its own watts and its shelter, and by nothing else.
+  // Fairness. A bike is stepped by its own watts and its shelter, and by nothing else.
   claim if succeeds {
     every number, was in old @bikes {
-      @bikes[number]
-        == was.moved(efforts[number], (old @pack).shelters[number], @course, old @ticks)
-          .commanded(@pack.shelters[number])
+      moved = was.moved(efforts[number], (old @pack).shelters[number], @course, old @ticks)
+      @bikes[number] == moved.commanded(@pack.shelters[number])
     }
   }
 

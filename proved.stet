@@ -1,10 +1,42 @@
-// Rules about whole races, and not single calls. Each function makes the calls that a user would,
-// and is only here to be proved.
+// Rules that follow from the claims in peloton.stet, most of them about whole races. Each function
+// makes the calls that a user would, and is only here to be proved.
 
-import ./bike { pedals_do_not_move_the_bike, spots }
-import ./peloton { Course, Race, Report, Rider, Shift, Torque, Watts }
+import ./bike { leads, pedals_do_not_move_the_bike, spots }
+import ./pack { a_better_place_is_the_lead }
+import ./peloton { Course, Race, Report, Rider, Shift, Torque, Watts, meter }
 import ./reordering { lists_everyone, reordering_keeps_items }
 import ./road { cost_of_road }
+
+// Nobody is sheltered unless a rider who is still racing is ahead of them by less than 10 m.
+pub proof fn shelter_comes_from_close_ahead(race: Race, number: Size) {
+  require number < race.bikes.size
+
+  spec me = race.reports()[number]
+  claim me.shelter == 0 or any other in race.reports() {
+    other.spot().is_racing() and 0 < other.position - me.position < 10 * meter
+  }
+}
+
+// One rider is placed above another exactly when they're ahead, whatever their bike numbers.
+pub proof fn places_follow_the_lead(race: Race, a: Size, b: Size) {
+  require a < race.bikes.size, b < race.bikes.size
+
+  spec one = race.reports()[a]
+  spec other = race.reports()[b]
+  claim (one.place < other.place) == leads(one.spot(), other.spot())
+
+  // So finishes within the same tick are ordered by the exact fraction of that tick.
+  claim if one.finish is some(mine)
+      and other.finish is some(theirs)
+      and mine.ticks == theirs.ticks {
+    (one.place < other.place) == (mine.gap * theirs.step < theirs.gap * mine.step)
+  }
+
+  // And however far a withdrawn rider had got, they're placed behind everyone who hasn't withdrawn.
+  claim if other.has_withdrawn and not one.has_withdrawn { one.place < other.place }
+
+  a_better_place_is_the_lead(race.bikes, a, b)
+}
 
 // Everything that a caller can do to a race.
 pub type Call = tick(List<Watts>) | set_brake_limit(Int, Torque) | shift(Int, Shift) | withdraw(Int)

@@ -39,6 +39,30 @@ proof fn place_is_by_standing(bikes: [Bike], number: Size) {
   }
 }
 
+internal proof fn a_better_place_is_the_lead(bikes: [Bike], a: Size, b: Size) {
+  require a < bikes.size, b < bikes.size
+
+  spec field = spots(bikes)
+  claim (place_among(field[a], field) < place_among(field[b], field)) == leads(field[a], field[b])
+
+  standing_is_the_lead(bikes[a], bikes[b])
+  place_is_by_standing(bikes, a)
+  place_is_by_standing(bikes, b)
+  fewer_are_above_the_higher(bikes, bikes[a].standing(), bikes[b].standing())
+  fewer_are_above_the_higher(bikes, bikes[b].standing(), bikes[a].standing())
+}
+
+proof fn fewer_are_above_the_higher(bikes: [Bike], high: Int, low: Int) {
+  spec above_high = bikes.count(bike => bike.standing() > high)
+  spec above_low = bikes.count(bike => bike.standing() > low)
+  claim if high >= low { above_high <= above_low }
+  claim if high > low and any bike in bikes { bike.standing() == high } { above_high < above_low }
+
+  if bikes.size > 0 {
+    fewer_are_above_the_higher(bikes[..bikes.size - 1], high, low)
+  }
+}
+
 // Nobody who is listed at or after a rider shelters them.
 proof fn only_earlier_ranks_shelter(order: [Size], bikes: [Bike], rank: Int) {
   require order.size == bikes.size, lists_everyone(order), is_in_order(order, bikes)
