@@ -1,46 +1,14 @@
 // One rider: their stationary bike, and their virtual one on the course.
 
 import ./brake { Brake, least_load, least_load_at, road_feel, torque_for }
-import ./course { Course, Cursor, Distance, Grade, road_ahead_rises_with_the_course }
-import ./effort { Handicap, Watts, no_handicap, tick_length, work }
+import ./course { Course, Cursor, Distance, road_ahead_rises_with_the_course }
+import ./effort { Handicap, Watts, tick_length, work }
 import ./flywheel { Flywheel, Torque }
-import ./gears { Cadence, Gear, Gearbox, Shift, default_gear, geared, in_gear, is_time_to_look }
+import ./gears { Gearbox, Shift, geared, in_gear, is_time_to_look }
+import ./ranking { Spot }
+import ./rider { Report, Rider }
 import ./road { Motion, Shelter, cost_of_road, force_at, resistance }
-import ./timing { Crossing, Laps, Ticks, has_added_a_lap, is_earlier, moment }
-
-// There's no default limit, since only the rider can say what's safe for them.
-pub data Rider {
-  brake_limit: Torque,
-  handicap: Handicap = no_handicap,
-  gear: Gear = default_gear,
-  // Choosing one turns the automatic on.
-  chosen_cadence: Cadence? = none,
-}
-
-// One bike, as it is at the end of a tick.
-pub data Report {
-  // What to send to the brake's motor. It's never above the rider's limit.
-  brake_command: Torque,
-  // Where the slow motor has got to, which is what the rider feels.
-  brake_applied: Torque,
-  rpm: Int,
-  gear: Gear,
-  // It's none while the automatic is off.
-  chosen_cadence: Cadence?,
-  // From the start, over all laps. It stops at the finish line.
-  position: Distance,
-  // In millimeters a second, and 0 once the rider has finished or withdrawn.
-  speed: Int,
-  grade: Grade,
-  // It's 0 once the rider has finished or withdrawn.
-  shelter: Shelter,
-  // One more than the number of riders ahead, so those who are exactly level share a place.
-  place: Int,
-  laps: Laps,
-  finish: Crossing?,
-  // It's never true of a finisher.
-  has_withdrawn: Bool,
-}
+import ./timing { Crossing, Laps, Ticks, has_timed }
 
 internal type Bike {
   internal readonly brake: Brake,
@@ -176,19 +144,6 @@ internal fn Bike.withdraw(edit self) {
   @brake.request(least_load(@flywheel.turn))
 }
 
-internal fn Bike.is_ahead_of(self, other: Bike) -> Bool {
-  claim result == (@standing() > other.standing())
-  claim result == leads(@spot(), other.spot())
-
-  if @has_withdrawn != other.has_withdrawn { return other.has_withdrawn }
-  match (@finish, other.finish) {
-    (none, none) => @position > other.position
-    (some(mine), some(theirs)) => mine.is_before(theirs)
-    (some(_), none) => true
-    (none, some(_)) => false
-  }
-}
-
 internal fn Bike.report(self, place: Int, shelter: Shelter) -> Report {
   Report {
     brake_command: @brake.command,
@@ -226,50 +181,7 @@ internal spec fn Bike.is_timed_within(self, ticks: Int) -> Bool {
   0 <= @laps.total.micros() <= ticks * 10_000
 }
 
-// What riding `stride` from `position` does to the laps. One ends exactly when the stride reaches
-// the next line, and it's timed from the part of the stride that got there.
-pub spec fn has_timed(
-  before: Laps,
-  after: Laps,
-  position: Int,
-  stride: Int,
-  ticks: Ticks,
-  course: Course,
-) -> Bool {
-  to_go = (before.completed + 1) * course.lap_length - position
-  if position == course.length or stride < to_go { return after == before }
-
-  has_added_a_lap(before, after)
-    and 0 < to_go
-    and after.total.micros() == ticks * 10_000 + (to_go * 10_000).ceil_div(stride)
-}
-
-// Whether one rider is ahead of another. Finishers come first, by the exact moment that they
-// crossed the line, and then the rest by how far they've ridden. But those who have withdrawn come
-// after all who haven't.
-pub spec fn leads(one: Spot, other: Spot) -> Bool {
-  if one.has_withdrawn and not other.has_withdrawn { return false }
-  if other.has_withdrawn and not one.has_withdrawn { return true }
-
-  if one.finish is some(mine) {
-    if other.finish is some(theirs) { is_earlier(mine, theirs) } else { true }
-  } else {
-    other.finish is none and one.position > other.position
-  }
-}
-
-// Where a rider is in the race, which is all that matters about them to anyone else.
-pub data Spot { position: Distance, finish: Crossing?, has_withdrawn: Bool }
-
-pub spec fn Spot.is_racing(self) -> Bool { @finish is none and not @has_withdrawn }
-
-internal spec fn spots(bikes: [Bike]) -> [Spot] { bikes.map(bike => bike.spot()) }
-
 internal spec fn Bike.spot(self) -> Spot {
-  Spot { position: @position, finish: @finish, has_withdrawn: @has_withdrawn }
-}
-
-pub spec fn Report.spot(self) -> Spot {
   Spot { position: @position, finish: @finish, has_withdrawn: @has_withdrawn }
 }
 
@@ -406,19 +318,6 @@ pub spec fn has_ridden(before: Spot, after: Spot, stride: Int, ticks: Int, cours
     and crossing.ticks == ticks
     and crossing.gap == to_go
     and crossing.step == stride
-}
-
-// A number that's larger for a rider who is farther ahead. Any finisher's is above any position,
-// and any withdrawn rider's is below 0.
-internal spec fn Bike.standing(self) -> Int {
-  progress = if @finish is some(crossing) { (1 << 100) - moment(crossing) } else { @position }
-  if @has_withdrawn { progress - (1 << 101) } else { progress }
-}
-
-internal proof fn standing_is_the_lead(a: Bike, b: Bike) {
-  claim (a.standing() > b.standing()) == leads(a.spot(), b.spot())
-
-  prove a.is_ahead_of(b) == (a.standing() > b.standing())
 }
 
 // So the next line is never beyond the finish.

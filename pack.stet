@@ -2,7 +2,8 @@
 
 part proofs/pack
 
-import ./bike { Bike, Spot, leads, spots, standing_is_the_lead }
+import ./bike { Bike }
+import ./ranking { Spot, assign_places, is_in_order, place_among, sort, spots }
 import ./reordering { lists_everyone, reordering_keeps_items }
 import ./road { Shelter, max_shelter }
 import ./slipstream { shelter_at, shelter_range, slipstream }
@@ -55,58 +56,6 @@ internal fn Pack.update(edit self, bikes: [Bike]) {
   }
 }
 
-// An insertion sort. The order is kept from the last tick, and few riders pass in 10 ms, so this
-// usually takes one comparison for each rider.
-fn sort(edit order: [Size], bikes: [Bike]) {
-  proved require every number in order { number < bikes.size }
-  claim is_permutation(order, old order)
-  claim is_in_order(order, bikes)
-
-  for next in 1..order.size {
-    var at = next
-    while at > 0 and bikes[order[at]].is_ahead_of(bikes[order[at - 1]]) {
-      invariant is_permutation(order, old order)
-
-      // Everyone up to `next` is in order, except that the rider at `at` may belong farther up.
-      invariant every j in 0..=next {
-        every i in 0..j {
-          j == at or bikes[order[i]].standing() >= bikes[order[j]].standing()
-        }
-      }
-
-      order.swap(at, at - 1)
-      at -= 1
-    }
-  }
-}
-
-// The order has to list level riders one way or the other, but their places mustn't depend on it.
-fn assign_places(edit places: [Int], order: [Size], bikes: [Bike]) {
-  proved require places.size == bikes.size and order.size == bikes.size
-  proved require lists_everyone(order) and is_in_order(order, bikes)
-  claim every number, spot in spots(bikes) { places[number] == place_among(spot, spots(bikes)) }
-  claim every j in 0..order.size {
-    every i in 0..j { places[order[i]] <= places[order[j]] }
-  }
-
-  var place = 1
-  for rank, number in order {
-    invariant 1 <= place <= max(rank, 1)
-    invariant rank == 0 or places[order[rank - 1]] == place
-    invariant every i in 0..rank {
-      places[order[i]] == place_among(spots(bikes)[order[i]], spots(bikes))
-    }
-
-    invariant every j in 0..rank {
-      every i in 0..j { places[order[i]] <= places[order[j]] }
-    }
-
-    proof place_follows_rank(order, bikes, rank)
-    if rank > 0 and bikes[order[rank - 1]].is_ahead_of(bikes[number]) { place = rank + 1 }
-    places[number] = place
-  }
-}
-
 // Adds up the slipstreams of the riders in `ahead`, which is in order, from the nearest outward.
 fn shelter_behind(ahead: [Size], follower: Bike, bikes: [Bike]) -> Shelter {
   proved require is_in_order(ahead, bikes)
@@ -140,10 +89,6 @@ internal spec fn Pack.describes(self, field: [Spot]) -> Bool {
     }
 }
 
-internal spec fn place_among(spot: Spot, field: [Spot]) -> Int {
-  1 + field.count(other => leads(other, spot))
-}
-
 internal spec fn shelter_among(spot: Spot, field: [Spot]) -> Int {
   if not spot.is_racing() { return 0 }
   min(400, field.sum(other => shelter_from(other, spot.position)))
@@ -161,12 +106,6 @@ spec fn total_shelter(numbers: [Size], follower: Bike, bikes: [Bike]) -> Int {
   require every number in numbers { number < bikes.size }
 
   numbers.sum(number => shelter_from(bikes[number].spot(), follower.position))
-}
-
-spec fn is_in_order(order: [Size], bikes: [Bike]) -> Bool {
-  (every number in order { number < bikes.size }) and every j in 0..order.size {
-    every i in 0..j { bikes[order[i]].standing() >= bikes[order[j]].standing() }
-  }
 }
 
 spec fn finishers_are_in_front(bikes: [Bike]) -> Bool {

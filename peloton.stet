@@ -12,17 +12,17 @@ pub module
 // A panic in a tick would leave every brake stuck at its last command.
 must only panic explicitly
 
-import ./bike as bike_module { Bike, has_ridden, has_timed, leads, spots }
+import ./bike { Bike, has_ridden }
 import ./brake { motor_after }
 import ./course as course_module
 import ./effort
 import ./flywheel
 import ./gears { cadence_after, gear_after }
 import ./pack { Pack, shelter_from }
+import ./ranking { leads, spots }
+import ./rider as rider_module
 import ./road
-import ./timing
-
-pub type Spot = bike_module.Spot
+import ./timing { has_timed }
 
 pub type Cadence = gears.Cadence
 pub type Course = course_module.Course
@@ -33,11 +33,12 @@ pub type Gear = gears.Gear
 pub type Grade = course_module.Grade
 pub type Handicap = effort.Handicap
 pub type Laps = timing.Laps
-pub type Report = bike_module.Report
-pub type Rider = bike_module.Rider
+pub type Report = rider_module.Report
+pub type Rider = rider_module.Rider
 pub type Segment = course_module.Segment
 pub type Shelter = road.Shelter
 pub type Shift = gears.Shift
+pub type Spot = ranking.Spot
 pub type Step = road.Step
 pub type Ticks = timing.Ticks
 pub type Torque = flywheel.Torque

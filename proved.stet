@@ -1,9 +1,9 @@
 // Rules that follow from the claims in peloton.stet, most of them about whole races. Each function
 // makes the calls that a user would, and is only here to be proved.
 
-import ./bike { leads, pedals_do_not_move_the_bike, spots }
-import ./pack { a_better_place_is_the_lead }
+import ./bike { pedals_do_not_move_the_bike }
 import ./peloton { Course, Race, Report, Rider, Shift, Torque, Watts, meter }
+import ./ranking { a_better_place_is_the_lead, leads, spots }
 import ./reordering { lists_everyone, reordering_keeps_items }
 import ./road { cost_of_road }
 

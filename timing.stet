@@ -1,5 +1,6 @@
 // When a rider crosses the line, to a part of a tick, and the lap times that follow from that.
 
+import ./course { Course }
 import ./effort { tick_length }
 import ./road { Step }
 
@@ -51,6 +52,24 @@ internal fn Laps.record(edit self, crossing: Crossing) {
   @last = lap
   @best = min(lap, @best else lap)
   @completed += 1
+}
+
+// What riding `stride` from `position` does to the laps. One ends exactly when the stride reaches
+// the next line, and it's timed from the part of the stride that got there.
+pub spec fn has_timed(
+  before: Laps,
+  after: Laps,
+  position: Int,
+  stride: Int,
+  ticks: Ticks,
+  course: Course,
+) -> Bool {
+  to_go = (before.completed + 1) * course.lap_length - position
+  if position == course.length or stride < to_go { return after == before }
+
+  has_added_a_lap(before, after)
+    and 0 < to_go
+    and after.total.micros() == ticks * 10_000 + (to_go * 10_000).ceil_div(stride)
 }
 
 // The lap that was added is the time since the one before it ended.
