@@ -1,4 +1,7 @@
-// One rider: their stationary bike, and their virtual one on the course.
+// One rider: their stationary bike, and their virtual one on the course. Each spec function follows
+// the code that it describes.
+
+part proofs/bike
 
 import ./brake { Brake, least_load, least_load_at, road_feel, torque_for }
 import ./course { Course, Cursor, Distance, road_ahead_rises_with_the_course }
@@ -22,6 +25,29 @@ internal type Bike {
   laps: Laps,
   internal readonly finish: Crossing? = none,
   internal readonly has_withdrawn: Bool = false,
+}
+
+// A finisher rests on the line. Anyone else is short of it, and within a lap of their next line.
+// Every line that they've passed has been counted, and their cursor is on the right slope. A rider
+// who has withdrawn is at rest, and hasn't finished.
+internal spec fn Bike.is_on(self, course: Course) -> Bool {
+  @laps.completed >= 0
+    and @next_line == (@laps.completed + 1) * course.lap_length
+    and 0 < @next_line - @position <= course.lap_length
+    and (not @has_withdrawn or (@finish is none and @motion == Motion.at_rest()))
+    and if @finish is some(crossing) {
+      @position == course.length and @motion.step == 0 and @laps.total == crossing.time()
+    } else {
+      @position < course.length and course.is_under(@cursor, @position)
+    }
+}
+
+internal spec fn Bike.is_timed_within(self, ticks: Int) -> Bool {
+  0 <= @laps.total.micros() <= ticks * 10_000
+}
+
+internal spec fn Bike.spot(self) -> Spot {
+  Spot { position: @position, finish: @finish, has_withdrawn: @has_withdrawn }
 }
 
 internal fn Bike.at_start(rider: Rider, course: Course) -> Bike {
@@ -50,32 +76,13 @@ internal fn Bike.pedal(edit self, watts: Watts) {
 internal fn Bike.ride(edit self, watts: Watts, shelter: Shelter, course: Course, ticks: Ticks) {
   proved require @is_on(course) and @is_timed_within(ticks)
   claim @is_on(course) and @is_timed_within(ticks + 1)
-
-  // A finish is measured from where the tick began, and is never changed afterward.
-  claim if old @finish is not none {
-    @finish == old @finish
-  } else if @finish is some(crossing) {
-    crossing.ticks == ticks and crossing.gap == course.length - old @position
-  } else {
-    old @position <= @position < course.length
-  }
+  claim (@brake, @flywheel, @gearbox, @handicap) == old (@brake, @flywheel, @gearbox, @handicap)
 
   spec stride = (old self).stride(watts, shelter, course)
   claim has_ridden((old self).spot(), @spot(), stride, ticks, course)
-  claim if @finish is none { @motion.step == @position - old @position }
-  claim if @is_racing() {
-    @motion == (old @motion).advanced(
-      work(watts, @handicap),
-      course.ahead(old @cursor, old @position),
-      shelter,
-    )
-  }
-
-  claim @has_paid_for_the_road(old self, watts, shelter, course)
   claim has_timed(old @laps, @laps, old @position, stride, ticks, course)
-  claim @handicap == old @handicap and @brake == old @brake and @flywheel == old @flywheel
-  claim @gearbox == old @gearbox and @has_withdrawn == old @has_withdrawn
-  claim if @has_withdrawn { self == old self }
+  claim @has_paid_for_the_road(old self, watts, shelter, course)
+  claim if @finish is none { @motion.step == stride }
 
   if not @is_racing() { return }
 
@@ -105,6 +112,54 @@ internal fn Bike.ride(edit self, watts: Watts, shelter: Shelter, course: Course,
   }
 }
 
+// How far these watts take the rider in the next tick, even if that's past the finish.
+internal spec fn Bike.stride(self, watts: Watts, shelter: Shelter, course: Course) -> Int {
+  require @is_on(course)
+  claim if @spot().is_racing() { result >= min(watts, 1) }
+
+  if not @spot().is_racing() { return 0 }
+  @motion.advanced(work(watts, @handicap), course.ahead(@cursor, @position), shelter).step
+}
+
+// What riding `stride` does, in the tick that follows `ticks` whole ones. A finish is the part of
+// that stride that it took to reach the line, and once it's recorded it stays. Riding never
+// withdraws a rider, or moves one who has withdrawn.
+pub spec fn has_ridden(before: Spot, after: Spot, stride: Int, ticks: Int, course: Course) -> Bool {
+  if not before.is_racing() { return after == before }
+  if after.has_withdrawn { return false }
+
+  to_go = course.length - before.position
+  if stride < to_go {
+    return after.finish is none and after.position == before.position + stride
+  }
+
+  after.position == course.length
+    and after.finish is some(crossing)
+    and crossing.ticks == ticks
+    and crossing.gap == to_go
+    and crossing.step == stride
+}
+
+// A bike that's still racing has the energy that it had, plus its rider's work, less what the
+// course and the air took between its two positions. None comes from nowhere, and none is lost.
+internal spec fn Bike.has_paid_for_the_road(
+  self,
+  before: Bike,
+  watts: Watts,
+  shelter: Shelter,
+  course: Course,
+) -> Bool {
+  pedaled = work(watts, before.handicap)
+  distance = @position - before.position
+  height = course.height_at(@position) - course.height_at(before.position)
+  not @spot().is_racing()
+    or @motion.energy
+      == before.motion.energy
+        + pedaled
+        - cost_of_road(height, distance)
+        - before.motion.cost_of_air(pedaled, shelter, distance)
+}
+
 // Counts the rpm, and lets the automatic look, if it's due to in the tick that follows `ticks`
 // whole ones. The rider has moved by now, and the brake still has the last command.
 internal fn Bike.run_automatic(edit self, watts: Watts, ticks: Ticks) {
@@ -119,15 +174,38 @@ internal fn Bike.run_automatic(edit self, watts: Watts, ticks: Ticks) {
   @gearbox.look(rpm, @brake, is_driving: watts > 0 and @is_racing())
 }
 
+// What the automatic does in the race's `tick`th tick. It counts the rpm in each. In every 50th it
+// looks, and notes the rpm for its next look. It goes by the command that stood before, and where
+// the motor and rider are after.
+internal spec fn Bike.has_shifted(self, before: Bike, watts: Watts, tick: Int) -> Bool {
+  rpm = @flywheel.rpm()
+  if tick % 50 != 0 { return @gearbox.has_counted(before.gearbox, rpm) }
+
+  is_resting = watts == 0 or not @spot().is_racing()
+  is_unfelt =
+    before.brake.command == before.brake.limit or before.brake.command > @brake.applied + 1000
+  @gearbox.has_looked(before.gearbox, rpm, before.gearbox.rpm_total + rpm, is_resting, is_unfelt)
+}
+
 // Commands the brake for the road where the rider now is, in their gear, or for the least load if
 // that's more. The road asks nothing of a rider who has finished or withdrawn.
-internal fn Bike.feel_road(edit self, shelter: Shelter) {
+internal fn Bike.command_brake(edit self, shelter: Shelter) {
   claim @brake.command == min(max(@road_torque(shelter), @least_torque()), @brake.limit)
 
   force = resistance(@motion.step, @cursor.grade, shelter)
   road = if @is_racing() { road_feel(force, @handicap, @flywheel.turn) } else { 0 }
   @brake.request(max(in_gear(road, @gearbox.gear), least_load(@flywheel.turn)))
 }
+
+// What the road asks of the brake in the rider's gear, before their limit.
+internal spec fn Bike.road_torque(self, shelter: Shelter) -> Int {
+  if not @spot().is_racing() { return 0 }
+  force = force_at(@motion.step, @cursor.grade, shelter)
+  geared(torque_for(force, @handicap, @flywheel.turn), @gearbox.gear)
+}
+
+// What the cadence asks of the brake, before the rider's limit.
+internal spec fn Bike.least_torque(self) -> Int { least_load_at(@flywheel.turn) }
 
 // The old limit may have been cutting the least load, which can't wait for the next tick.
 internal fn Bike.set_brake_limit(edit self, limit: Torque) {
@@ -160,168 +238,4 @@ internal fn Bike.report(self, place: Int, shelter: Shelter) -> Report {
     finish: @finish,
     has_withdrawn: @has_withdrawn,
   }
-}
-
-// A finisher rests on the line. Anyone else is short of it, and within a lap of their next line.
-// Every line that they've passed has been counted, and their cursor is on the right slope. A rider
-// who has withdrawn is at rest, and hasn't finished.
-internal spec fn Bike.is_on(self, course: Course) -> Bool {
-  @laps.completed >= 0
-    and @next_line == (@laps.completed + 1) * course.lap_length
-    and 0 < @next_line - @position <= course.lap_length
-    and (not @has_withdrawn or (@finish is none and @motion == Motion.at_rest()))
-    and if @finish is some(crossing) {
-      @position == course.length and @motion.step == 0 and @laps.total == crossing.time()
-    } else {
-      @position < course.length and course.is_under(@cursor, @position)
-    }
-}
-
-internal spec fn Bike.is_timed_within(self, ticks: Int) -> Bool {
-  0 <= @laps.total.micros() <= ticks * 10_000
-}
-
-internal spec fn Bike.spot(self) -> Spot {
-  Spot { position: @position, finish: @finish, has_withdrawn: @has_withdrawn }
-}
-
-// What `pedal`, `ride` and `run_automatic` leave, for claims, which can't edit.
-internal spec fn Bike.moved(
-  self,
-  watts: Watts,
-  shelter: Shelter,
-  course: Course,
-  ticks: Ticks,
-) -> Bike {
-  require @is_on(course), @is_timed_within(ticks), @gearbox.is_counted_within(ticks)
-  claim result.has_shifted(self, watts, ticks + 1)
-
-  var bike = self
-  bike.pedal(watts)
-  bike.ride(watts, shelter, course, ticks)
-  bike.run_automatic(watts, ticks)
-  bike
-}
-
-// What `feel_road` leaves.
-internal spec fn Bike.commanded(self, shelter: Shelter) -> Bike {
-  var bike = self
-  bike.feel_road(shelter)
-  bike
-}
-
-// What `set_brake_limit` leaves.
-internal spec fn Bike.limited(self, limit: Torque) -> Bike {
-  var bike = self
-  bike.set_brake_limit(limit)
-  bike
-}
-
-// What `shift` leaves.
-internal spec fn Bike.shifted(self, choice: Shift) -> Bike {
-  var bike = self
-  bike.shift(choice)
-  bike
-}
-
-// What withdrawing leaves. It does nothing to a rider who is no longer racing.
-internal spec fn Bike.withdrawn(self) -> Bike {
-  var bike = self
-  if @is_racing() { bike.withdraw() }
-  bike
-}
-
-// The same rider in the same state on the road, whatever their brake, flywheel and gears are doing.
-internal spec fn Bike.races_like(self, other: Bike) -> Bool {
-  self == Bike { ..other, brake: @brake, flywheel: @flywheel, gearbox: @gearbox }
-}
-
-internal proof fn pedals_do_not_move_the_bike(
-  a: Bike,
-  b: Bike,
-  watts: Watts,
-  shelter: Shelter,
-  course: Course,
-  ticks: Ticks,
-) {
-  require a.is_on(course), a.is_timed_within(ticks), a.races_like(b)
-  require a.gearbox.is_counted_within(ticks), b.gearbox.is_counted_within(ticks)
-  claim a.moved(watts, shelter, course, ticks).races_like(b.moved(watts, shelter, course, ticks))
-}
-
-// What the road asks of the brake in the rider's gear, before their limit.
-internal spec fn Bike.road_torque(self, shelter: Shelter) -> Int {
-  if not @spot().is_racing() { return 0 }
-  force = force_at(@motion.step, @cursor.grade, shelter)
-  geared(torque_for(force, @handicap, @flywheel.turn), @gearbox.gear)
-}
-
-// What the cadence asks of the brake, before the rider's limit.
-internal spec fn Bike.least_torque(self) -> Int { least_load_at(@flywheel.turn) }
-
-// How far these watts take the rider in the next tick, even if that's past the finish.
-internal spec fn Bike.stride(self, watts: Watts, shelter: Shelter, course: Course) -> Int {
-  require @is_on(course)
-  claim if @spot().is_racing() { result >= min(watts, 1) }
-
-  if not @spot().is_racing() { return 0 }
-  @motion.advanced(work(watts, @handicap), course.ahead(@cursor, @position), shelter).step
-}
-
-// A bike that's still racing has the energy that it had, plus its rider's work, less what the
-// course and the air took between its two positions. None comes from nowhere, and none is lost.
-internal spec fn Bike.has_paid_for_the_road(
-  self,
-  before: Bike,
-  watts: Watts,
-  shelter: Shelter,
-  course: Course,
-) -> Bool {
-  pedaled = work(watts, before.handicap)
-  distance = @position - before.position
-  height = course.height_at(@position) - course.height_at(before.position)
-  not @spot().is_racing()
-    or @motion.energy
-      == before.motion.energy
-        + pedaled
-        - cost_of_road(height, distance)
-        - before.motion.cost_of_air(pedaled, shelter, distance)
-}
-
-// What the automatic does in the race's `tick`th tick. It counts the rpm in each. In every 50th it
-// looks, and notes the rpm for its next look. It goes by the command that stood before, and where
-// the motor and rider are after.
-internal spec fn Bike.has_shifted(self, before: Bike, watts: Watts, tick: Int) -> Bool {
-  rpm = @flywheel.rpm()
-  if tick % 50 != 0 { return @gearbox.has_counted(before.gearbox, rpm) }
-
-  is_resting = watts == 0 or not @spot().is_racing()
-  is_unfelt =
-    before.brake.command == before.brake.limit or before.brake.command > @brake.applied + 1000
-  @gearbox.has_looked(before.gearbox, rpm, before.gearbox.rpm_total + rpm, is_resting, is_unfelt)
-}
-
-// What riding `stride` does, in the tick that follows `ticks` whole ones. A finish is the part of
-// that stride that it took to reach the line, and once it's recorded it stays. Riding never
-// withdraws a rider, or moves one who has withdrawn.
-pub spec fn has_ridden(before: Spot, after: Spot, stride: Int, ticks: Int, course: Course) -> Bool {
-  if not before.is_racing() { return after == before }
-  if after.has_withdrawn { return false }
-
-  to_go = course.length - before.position
-  if stride < to_go {
-    return after.finish is none and after.position == before.position + stride
-  }
-
-  after.position == course.length
-    and after.finish is some(crossing)
-    and crossing.ticks == ticks
-    and crossing.gap == to_go
-    and crossing.step == stride
-}
-
-// So the next line is never beyond the finish.
-proof fn the_finish_is_a_line(laps: Int, lap_length: Int, length: Int) {
-  require lap_length > 0, length > 0, length % lap_length == 0, 0 <= laps * lap_length < length
-  claim (laps + 1) * lap_length <= length
 }

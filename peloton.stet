@@ -253,7 +253,7 @@ pub fn Race.tick(edit self, efforts: [Watts], edit reports: [Report]) fails Race
       reports[i] == @bikes[i].report(@pack.places[i], @pack.shelters[i])
     }
 
-    bike.feel_road(@pack.shelters[number])
+    bike.command_brake(@pack.shelters[number])
     reports[number] = bike.report(@pack.places[number], @pack.shelters[number])
   }
 
