@@ -3,11 +3,12 @@
 
 part proofs/bike
 
+import ./automatic { Automatic, Reading, follows_the_automatic }
 import ./brake { Brake, least_load, least_load_at, road_feel, torque_for }
 import ./course { Course, Cursor, Distance, road_ahead_rises_with_the_course }
 import ./effort { Handicap, Watts, tick_length, work }
 import ./flywheel { Flywheel, Torque }
-import ./gears { Gearbox, Shift, geared, in_gear, is_time_to_look }
+import ./gears { Gearbox, Shift, geared, in_gear }
 import ./ranking { Spot }
 import ./rider { Report, Rider }
 import ./road { Motion, Shelter, cost_of_road, force_at, resistance }
@@ -15,8 +16,9 @@ import ./timing { Crossing, Laps, Ticks, has_timed }
 
 internal type Bike {
   internal readonly brake: Brake,
-  flywheel: Flywheel,
+  internal readonly flywheel: Flywheel,
   internal readonly gearbox: Gearbox,
+  internal readonly automatic: Automatic,
   internal readonly handicap: Handicap,
   internal readonly motion: Motion,
   internal readonly position: Distance = 0,
@@ -55,6 +57,7 @@ internal fn Bike.at_start(rider: Rider, course: Course) -> Bike {
     brake: Brake.released(rider.brake_limit),
     flywheel: Flywheel.at_rest(),
     gearbox: Gearbox.new(rider.gear, rider.chosen_cadence),
+    automatic: Automatic.at_start(),
     handicap: rider.handicap,
     laps: Laps.none_yet(),
     motion: Motion.at_rest(),
@@ -76,7 +79,8 @@ internal fn Bike.pedal(edit self, watts: Watts) {
 internal fn Bike.ride(edit self, watts: Watts, shelter: Shelter, course: Course, ticks: Ticks) {
   proved require @is_on(course) and @is_timed_within(ticks)
   claim @is_on(course) and @is_timed_within(ticks + 1)
-  claim (@brake, @flywheel, @gearbox, @handicap) == old (@brake, @flywheel, @gearbox, @handicap)
+  claim (@brake, @flywheel, @handicap) == old (@brake, @flywheel, @handicap)
+  claim (@gearbox, @automatic) == old (@gearbox, @automatic)
 
   spec stride = (old self).stride(watts, shelter, course)
   claim has_ridden((old self).spot(), @spot(), stride, ticks, course)
@@ -160,31 +164,14 @@ internal spec fn Bike.has_paid_for_the_road(
         - before.motion.cost_of_air(pedaled, shelter, distance)
 }
 
-// Counts the rpm, and lets the automatic look, if it's due to in the tick that follows `ticks`
-// whole ones. The rider has moved by now, and the brake still has the last command.
 internal fn Bike.run_automatic(edit self, watts: Watts, ticks: Ticks) {
-  proved require @gearbox.is_counted_within(ticks)
-  claim @gearbox.is_counted_within(ticks + 1)
-  claim @has_shifted(old self, watts, ticks + 1)
-  claim self == Bike { ..old self, gearbox: @gearbox }
+  proved require @automatic.is_counted_within(ticks)
+  claim @automatic.is_counted_within(ticks + 1)
+  claim follows_the_automatic(old self, self, watts, ticks + 1)
+  claim self == Bike { ..old self, gearbox: @gearbox, automatic: @automatic }
 
-  rpm = @flywheel.rpm()
-  @gearbox.count_rpm(rpm)
-  if not is_time_to_look(ticks) { return }
-  @gearbox.look(rpm, @brake, is_driving: watts > 0 and @is_racing())
-}
-
-// What the automatic does in the race's `tick`th tick. It counts the rpm in each. In every 50th it
-// looks, and notes the rpm for its next look. It goes by the command that stood before, and where
-// the motor and rider are after.
-internal spec fn Bike.has_shifted(self, before: Bike, watts: Watts, tick: Int) -> Bool {
-  rpm = @flywheel.rpm()
-  if tick % 50 != 0 { return @gearbox.has_counted(before.gearbox, rpm) }
-
-  is_resting = watts == 0 or not @spot().is_racing()
-  is_unfelt =
-    before.brake.command == before.brake.limit or before.brake.command > @brake.applied + 1000
-  @gearbox.has_looked(before.gearbox, rpm, before.gearbox.rpm_total + rpm, is_resting, is_unfelt)
+  now = Reading { rpm: @flywheel.rpm(), watts, is_racing: @is_racing(), brake: @brake }
+  @automatic.run(edit @gearbox, now, ticks)
 }
 
 // Commands the brake for the road where the rider now is, in their gear, or for the least load if

@@ -9,9 +9,6 @@ import ./road { Force, Shelter, Step, resistance }
 // The motor moves the brake by 10 N m in a second.
 const motor_step = 100
 
-// A motor that's within 1 N m of its command has as good as caught up.
-const max_motor_lag = 1000
-
 // The road's force acts on a short lever, over a steady load, which keeps the pedals turning from a
 // descent to a steep climb, even for a rider who never shifts.
 const base_torque = 8000
@@ -82,12 +79,6 @@ internal fn Brake.run_motor(edit self) {
   claim @applied == motor_after(old @applied, @command)
 
   @applied = @command.clamp(@applied - motor_step, @applied + motor_step)
-}
-
-// Whether the rider would soon feel a higher request. They wouldn't if their limit is cutting the
-// command, or the motor is still well short of it.
-internal fn Brake.is_ready_for_more(self) -> Bool {
-  @command < @limit and @command - @applied <= max_motor_lag
 }
 
 // 8 N m plus the road's force on a 0.4 m lever, over the handicap, and eased off below 40 rpm.

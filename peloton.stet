@@ -12,6 +12,7 @@ pub module
 // A panic in a tick would leave every brake stuck at its last command.
 must only panic explicitly
 
+import ./automatic { follows_the_automatic }
 import ./bike { Bike, has_ridden }
 import ./brake { motor_after }
 import ./course as course_module
@@ -71,7 +72,7 @@ pub type Race {
 }
   claim @pack.order.size == @bikes.size
   claim every bike in @bikes { bike.is_on(@course) and bike.is_timed_within(@ticks) }
-  claim every bike in @bikes { bike.gearbox.is_counted_within(@ticks) }
+  claim every bike in @bikes { bike.automatic.is_counted_within(@ticks) }
   claim @pack.describes(spots(@bikes))
 
   // Whatever was called last, a brake is commanded at least its least load, or its limit if that's
@@ -83,6 +84,11 @@ pub type Race {
     bike.spot().is_racing() or bike.brake.command <= bike.least_torque()
   }
 
+  // Only a tick changes what the automatic remembers.
+  claim every pub method except [tick] {
+    every each, was in old @bikes { @bikes[each].automatic == was.automatic }
+  }
+
 // Lines everyone up level on the start line, at rest and with their brakes released.
 pub fn Race.new(take course: Course, riders: [Rider]) -> Race fails RaceError {
   claim fails == riders.is_empty()
@@ -92,11 +98,6 @@ pub fn Race.new(take course: Course, riders: [Rider]) -> Race fails RaceError {
     every number, bike in result.reports() {
       bike.gear == riders[number].gear and bike.chosen_cadence == riders[number].chosen_cadence
     }
-  }
-
-  claim if succeeds {
-    (every rpm in result.earlier_rpms() { rpm == 0 })
-      and every total in result.rpm_totals() { total == 0 }
   }
 
   claim if succeeds {
@@ -202,7 +203,9 @@ pub fn Race.tick(edit self, efforts: [Watts], edit reports: [Report]) fails Race
 
   // Gears. One changes only as the automatic's rules say.
   claim if succeeds {
-    every number, was in old @bikes { @bikes[number].has_shifted(was, efforts[number], @ticks) }
+    every number, was in old @bikes {
+      follows_the_automatic(was, @bikes[number], efforts[number], @ticks)
+    }
   }
 
   // Riding. Each rider goes as far as their own watts take them. A lap or a finish is timed at the
@@ -275,7 +278,6 @@ pub fn Race.set_brake_limit(edit self, number: Int, limit: Torque) fails RaceErr
 
   // Nothing else that's reported changes, so a finish stays and the motor doesn't jump.
   claim @course == old @course and @ticks == old @ticks and @handicaps() == (old self).handicaps()
-  claim @earlier_rpms() == (old self).earlier_rpms() and @rpm_totals() == (old self).rpm_totals()
   claim every each, was in (old self).reports() {
     @reports()[each]
       == if each == number {
@@ -296,13 +298,12 @@ pub fn Race.shift(edit self, number: Int, choice: Shift) fails RaceError {
   claim succeeds == (0 <= number < @bikes.size)
   claim @bikes.size == (old @bikes).size
   claim every each, was in old @bikes {
-    @bikes[each] == if each == number { was.shifted(choice) } else { was }
+    @bikes[each] == if each == number { was.shifted_by_hand(choice) } else { was }
   }
 
   // Nothing else that's reported changes, not even the command.
   claim @course == old @course and @ticks == old @ticks
   claim @limits() == (old self).limits() and @handicaps() == (old self).handicaps()
-  claim @earlier_rpms() == (old self).earlier_rpms() and @rpm_totals() == (old self).rpm_totals()
   claim every each, was in (old self).reports() {
     @reports()[each]
       == if each == number {
@@ -332,7 +333,6 @@ pub fn Race.withdraw(edit self, number: Int) fails RaceError {
   // as `reports` says.
   claim @course == old @course and @ticks == old @ticks
   claim @limits() == (old self).limits() and @handicaps() == (old self).handicaps()
-  claim @earlier_rpms() == (old self).earlier_rpms() and @rpm_totals() == (old self).rpm_totals()
   claim every each, was in (old self).reports() {
     now = @reports()[each]
     kept = Report { ..was, place: now.place, shelter: now.shelter }
@@ -381,9 +381,3 @@ pub fn Race.is_over(self) -> Bool {
 pub spec fn Race.limits(self) -> [Torque] { @bikes.map(bike => bike.brake.limit) }
 
 pub spec fn Race.handicaps(self) -> [Handicap] { @bikes.map(bike => bike.handicap) }
-
-// Each bike's rpm in the last 50th tick, which the automatic compares its next with.
-pub spec fn Race.earlier_rpms(self) -> [Size] { @bikes.map(bike => bike.gearbox.earlier_rpm) }
-
-// The sum of each bike's rpm in the ticks since then, which the automatic takes its average from.
-pub spec fn Race.rpm_totals(self) -> [Size] { @bikes.map(bike => bike.gearbox.rpm_total) }

@@ -1,6 +1,7 @@
 // Rules that follow from the claims in peloton.stet, most of them about whole races. Each function
 // makes the calls that a user would, and is only here to be proved.
 
+import ./automatic { follows_the_automatic }
 import ./bike { pedals_do_not_move_the_bike }
 import ./peloton { Course, Race, Report, Rider, Shift, Torque, Watts, meter }
 import ./ranking { a_better_place_is_the_lead, leads, spots }
@@ -148,7 +149,7 @@ pub fn shifts_go_by_the_average(
   for call in calls {
     invariant race.bikes.size == riders.size and reports.size == riders.size
     invariant rpms.size == race.ticks and were_all_called_for
-    invariant race.rpm_totals()[number] == rpms[rpms.size - race.ticks % 50..].sum()
+    invariant race.bikes[number].automatic.rpm_total == rpms[rpms.size - race.ticks % 50..].sum()
 
     match call {
       :set_brake_limit(bike, limit) => race.set_brake_limit(bike, limit) catch _ {}
@@ -160,11 +161,11 @@ pub fn shifts_go_by_the_average(
         spec last_look = race.ticks - race.ticks % 50
         race.tick(efforts, edit reports) catch _ { continue }
         rpms.push(reports[number].rpm)
-        prove race.bikes[number].has_shifted(was, efforts[number], race.ticks)
-        prove rpms[last_look..].sum() == was.gearbox.rpm_total + reports[number].rpm
+        prove follows_the_automatic(was, race.bikes[number], efforts[number], race.ticks)
+        prove rpms[last_look..].sum() == was.automatic.rpm_total + reports[number].rpm
         prove last_look
           == if race.ticks % 50 == 0 { rpms.size - 50 } else { rpms.size - race.ticks % 50 }
-        prove race.rpm_totals()[number]
+        prove race.bikes[number].automatic.rpm_total
           == if race.ticks % 50 == 0 { 0 } else { rpms[last_look..].sum() }
         prove is_called_for(reports[number].gear, before, rpms)
         spec were_all_called_for =

@@ -11,8 +11,8 @@ internal spec fn Bike.moved(
   course: Course,
   ticks: Ticks,
 ) -> Bike {
-  require @is_on(course), @is_timed_within(ticks), @gearbox.is_counted_within(ticks)
-  claim result.has_shifted(self, watts, ticks + 1)
+  require @is_on(course), @is_timed_within(ticks), @automatic.is_counted_within(ticks)
+  claim follows_the_automatic(self, result, watts, ticks + 1)
 
   var bike = self
   bike.pedal(watts)
@@ -36,7 +36,7 @@ internal spec fn Bike.limited(self, limit: Torque) -> Bike {
 }
 
 // What `shift` leaves.
-internal spec fn Bike.shifted(self, choice: Shift) -> Bike {
+internal spec fn Bike.shifted_by_hand(self, choice: Shift) -> Bike {
   var bike = self
   bike.shift(choice)
   bike
@@ -51,7 +51,13 @@ internal spec fn Bike.withdrawn(self) -> Bike {
 
 // The same rider in the same state on the road, whatever their brake, flywheel and gears are doing.
 internal spec fn Bike.races_like(self, other: Bike) -> Bool {
-  self == Bike { ..other, brake: @brake, flywheel: @flywheel, gearbox: @gearbox }
+  self == Bike {
+    ..other,
+    brake: @brake,
+    flywheel: @flywheel,
+    gearbox: @gearbox,
+    automatic: @automatic,
+  }
 }
 
 internal proof fn pedals_do_not_move_the_bike(
@@ -63,7 +69,7 @@ internal proof fn pedals_do_not_move_the_bike(
   ticks: Ticks,
 ) {
   require a.is_on(course), a.is_timed_within(ticks), a.races_like(b)
-  require a.gearbox.is_counted_within(ticks), b.gearbox.is_counted_within(ticks)
+  require a.automatic.is_counted_within(ticks), b.automatic.is_counted_within(ticks)
   claim a.moved(watts, shelter, course, ticks).races_like(b.moved(watts, shelter, course, ticks))
 }
 
