@@ -84,9 +84,17 @@ pub type Race {
     bike.spot().is_racing() or bike.brake.command <= bike.least_torque()
   }
 
-  // Only a tick changes what the automatic remembers.
+  // What the calls leave alone. The course, the bikes and their handicaps are fixed, a limit
+  // changes only when it's set, and only a tick moves the clock or what the automatic remembers.
+  claim every pub method {
+    @course == old @course
+      and @bikes.size == (old @bikes).size
+      and @handicaps() == (old self).handicaps()
+  }
+  claim every pub method except [set_brake_limit] { @limits() == (old self).limits() }
   claim every pub method except [tick] {
-    every each, was in old @bikes { @bikes[each].automatic == was.automatic }
+    @ticks == old @ticks
+      and every each, was in old @bikes { @bikes[each].automatic == was.automatic }
   }
 
 // Lines everyone up level on the start line, at rest and with their brakes released.
@@ -185,8 +193,6 @@ pub fn Race.tick(edit self, efforts: [Watts], edit reports: [Report]) fails Race
   // So all that's claimed of `reports` holds after each tick. The rest is what a tick changes.
   claim if succeeds { reports == @reports() } else { self == old self and reports == old reports }
   claim if succeeds { @ticks == old @ticks + 1 }
-  claim @course == old @course
-  claim @limits() == (old self).limits() and @handicaps() == (old self).handicaps()
 
   spec before = (old self).reports()
 
@@ -267,7 +273,6 @@ pub fn Race.tick(edit self, efforts: [Watts], edit reports: [Report]) fails Race
 // Changes a rider's limit. The very next command keeps to it, and to their least load.
 pub fn Race.set_brake_limit(edit self, number: Int, limit: Torque) fails RaceError {
   claim succeeds == (0 <= number < @bikes.size)
-  claim @limits().size == (old self).limits().size
   claim every each, chosen in @limits() {
     chosen == if each == number { limit } else { (old self).limits()[each] }
   }
@@ -277,7 +282,6 @@ pub fn Race.set_brake_limit(edit self, number: Int, limit: Torque) fails RaceErr
   }
 
   // Nothing else that's reported changes, so a finish stays and the motor doesn't jump.
-  claim @course == old @course and @ticks == old @ticks and @handicaps() == (old self).handicaps()
   claim every each, was in (old self).reports() {
     @reports()[each]
       == if each == number {
@@ -296,14 +300,11 @@ pub fn Race.set_brake_limit(edit self, number: Int, limit: Torque) fails RaceErr
 // command waits for the next tick.
 pub fn Race.shift(edit self, number: Int, choice: Shift) fails RaceError {
   claim succeeds == (0 <= number < @bikes.size)
-  claim @bikes.size == (old @bikes).size
   claim every each, was in old @bikes {
     @bikes[each] == if each == number { was.shifted_by_hand(choice) } else { was }
   }
 
   // Nothing else that's reported changes, not even the command.
-  claim @course == old @course and @ticks == old @ticks
-  claim @limits() == (old self).limits() and @handicaps() == (old self).handicaps()
   claim every each, was in (old self).reports() {
     @reports()[each]
       == if each == number {
@@ -322,7 +323,6 @@ pub fn Race.shift(edit self, number: Int, choice: Shift) fails RaceError {
 pub fn Race.withdraw(edit self, number: Int) fails RaceError {
   claim never allocates
   claim succeeds == (0 <= number < @bikes.size)
-  claim @bikes.size == (old @bikes).size
   claim every each, was in old @bikes {
     @bikes[each] == if each == number { was.withdrawn() } else { was }
   }
@@ -331,8 +331,6 @@ pub fn Race.withdraw(edit self, number: Int) fails RaceError {
 
   // The bike stops and the road comes off its brake. Besides that, only places and shelter change,
   // as `reports` says.
-  claim @course == old @course and @ticks == old @ticks
-  claim @limits() == (old self).limits() and @handicaps() == (old self).handicaps()
   claim every each, was in (old self).reports() {
     now = @reports()[each]
     kept = Report { ..was, place: now.place, shelter: now.shelter }
