@@ -42,6 +42,17 @@ pub proof fn places_follow_the_lead(race: Race, a: Size, b: Size) {
 // Everything that a caller can do to a race.
 pub type Call = tick(List<Watts>) | set_brake_limit(Int, Torque) | shift(Int, Shift) | withdraw(Int)
 
+// It fails if the race refuses the call.
+fn make(edit race: Race, call: Call) {
+  var reports = race.reports()
+  match call {
+    :tick(efforts) => race.tick(efforts, edit reports)
+    :set_brake_limit(bike, limit) => race.set_brake_limit(bike, limit)
+    :shift(bike, choice) => race.shift(bike, choice)
+    :withdraw(bike) => race.withdraw(bike)
+  }
+}
+
 // Keeps one rider's lap times as the README says to, by saving `last` when `completed` goes up.
 // Once they've finished, there's a time for each lap, and those add up to their finishing time.
 pub fn laps_add_up(
@@ -54,22 +65,14 @@ pub fn laps_add_up(
   claim succeeds and result
 
   var race = Race.new(course, riders), times = List<Duration>()
-  var reports = race.reports()
   for call in calls {
-    invariant race.reports().size == riders.size and reports.size == riders.size
+    invariant race.bikes.size == riders.size
     invariant times.size == race.reports()[number].laps.completed
     invariant times.sum(time => time.micros()) == race.reports()[number].laps.total.micros()
 
-    match call {
-      :set_brake_limit(bike, limit) => race.set_brake_limit(bike, limit) catch _ {}
-      :shift(bike, choice) => race.shift(bike, choice) catch _ {}
-      :withdraw(bike) => race.withdraw(bike) catch _ {}
-      :tick(efforts) => {
-        race.tick(efforts, edit reports) catch _ { continue }
-        laps = reports[number].laps
-        if laps.completed > times.size and laps.last is some(time) { times.push(time) }
-      }
-    }
+    make(edit race, call) catch _ {}
+    laps = race.reports()[number].laps
+    if laps.completed > times.size and laps.last is some(time) { times.push(time) }
   }
 
   proof_only(
@@ -94,19 +97,12 @@ pub fn motor_keeps_to_the_limit(
   claim succeeds and result
 
   var race = Race.new(course, riders)
-  var reports = race.reports()
   for call in calls {
     invariant race.limits()[number] == riders[number].brake_limit
     invariant race.reports()[number].brake_applied <= riders[number].brake_limit
 
-    match call {
-      :set_brake_limit(bike, limit) => if bike != number {
-        race.set_brake_limit(bike, limit) catch _ {}
-      }
-      :shift(bike, choice) => race.shift(bike, choice) catch _ {}
-      :withdraw(bike) => race.withdraw(bike) catch _ {}
-      :tick(efforts) => race.tick(efforts, edit reports) catch _ {}
-    }
+    if call is :set_brake_limit(bike, _) and bike == number { continue }
+    make(edit race, call) catch _ {}
   }
 
   race.reports()[number].brake_applied <= riders[number].brake_limit
@@ -144,37 +140,42 @@ pub fn shifts_go_by_the_average(
   claim succeeds and result
 
   var race = Race.new(course, riders), rpms = List<Int>()
-  var reports = race.reports()
   spec var were_all_called_for = true
   for call in calls {
-    invariant race.bikes.size == riders.size and reports.size == riders.size
+    invariant race.bikes.size == riders.size
     invariant rpms.size == race.ticks and were_all_called_for
-    invariant race.bikes[number].automatic.rpm_total == rpms[rpms.size - race.ticks % 50..].sum()
+    invariant race.bikes[number].automatic.rpm_total == total_since_a_look(rpms)
 
-    match call {
-      :set_brake_limit(bike, limit) => race.set_brake_limit(bike, limit) catch _ {}
-      :shift(bike, choice) => race.shift(bike, choice) catch _ {}
-      :withdraw(bike) => race.withdraw(bike) catch _ {}
-      :tick(efforts) => {
-        spec before = race.reports()[number]
-        spec was = race.bikes[number]
-        spec last_look = race.ticks - race.ticks % 50
-        race.tick(efforts, edit reports) catch _ { continue }
-        rpms.push(reports[number].rpm)
-        prove follows_the_automatic(was, race.bikes[number], efforts[number], race.ticks)
-        prove rpms[last_look..].sum() == was.automatic.rpm_total + reports[number].rpm
-        prove last_look
-          == if race.ticks % 50 == 0 { rpms.size - 50 } else { rpms.size - race.ticks % 50 }
-        prove race.bikes[number].automatic.rpm_total
-          == if race.ticks % 50 == 0 { 0 } else { rpms[last_look..].sum() }
-        prove is_called_for(reports[number].gear, before, rpms)
-        spec were_all_called_for =
-          were_all_called_for and is_called_for(reports[number].gear, before, rpms)
-      }
-    }
+    spec before = race.reports()[number]
+    spec was = race.bikes[number]
+    make(edit race, call) catch _ { continue }
+    :tick(efforts) = call else continue
+
+    now = race.reports()[number]
+    proof a_look_totals_the_last_50(rpms, now.rpm)
+    rpms.push(now.rpm)
+
+    // The automatic went by its own total, which by that lemma is the total of the last 50.
+    prove follows_the_automatic(was, race.bikes[number], efforts[number], race.ticks)
+    prove is_called_for(now.gear, before, rpms)
+    spec were_all_called_for = were_all_called_for and is_called_for(now.gear, before, rpms)
   }
 
   proof_only(were_all_called_for)
+}
+
+spec fn total_since_a_look(rpms: [Int]) -> Int { rpms[rpms.size - rpms.size % 50..].sum() }
+
+// The automatic keeps a running total, and not a list. It starts again at each look, and looks are
+// 50 ticks apart, so at each one it holds just the last 50.
+proof fn a_look_totals_the_last_50(earlier: [Int], rpm: Int) {
+  spec rpms = earlier + [rpm]
+  spec total = total_since_a_look(earlier) + rpm
+  claim if rpms.size % 50 == 0 {
+    rpms[rpms.size - 50..].sum() == total and total_since_a_look(rpms) == 0
+  } else {
+    total_since_a_look(rpms) == total
+  }
 }
 
 spec fn is_called_for(gear: Int, before: Report, rpms: [Int]) -> Bool {
@@ -205,23 +206,20 @@ pub fn gears_do_not_wander(edit race: Race, calls: [Call], number: Size) {
     (race.reports()[number].gear - before.gear).abs() <= 3
   }
 
-  var reports = race.reports()
   for call in calls {
     invariant race.reports()[number].chosen_cadence is not none
       or race.reports()[number].gear == before.gear
     invariant (race.reports()[number].gear - before.gear).abs()
       <= 3 * (race.ticks / 50 - (old race).ticks / 50)
 
-    match call {
-      :set_brake_limit(bike, limit) => race.set_brake_limit(bike, limit) catch _ {}
-      :shift(bike, choice) => race.shift(bike, choice) catch _ {}
-      :withdraw(bike) => race.withdraw(bike) catch _ {}
-      :tick(efforts) => {
-        spec gear = race.reports()[number].gear
-        race.tick(efforts, edit reports) catch _ { continue }
-        prove (race.reports()[number].gear - gear).abs() <= if race.ticks % 50 == 0 { 3 } else { 0 }
-      }
-    }
+    spec was = race.bikes[number]
+    make(edit race, call) catch _ { continue }
+    :tick(efforts) = call else continue
+
+    // Only a look moves the gear, and `ticks / 50` counts the looks.
+    prove follows_the_automatic(was, race.bikes[number], efforts[number], race.ticks)
+    prove (race.reports()[number].gear - was.gearbox.gear).abs()
+      <= if race.ticks % 50 == 0 { 3 } else { 0 }
   }
 }
 
@@ -234,16 +232,10 @@ pub fn a_withdrawal_is_final(edit race: Race, number: Size, calls: [Call]) -> Re
   claim succeeds and is_out_with(result, before)
 
   race.withdraw(number)
-  var reports = race.reports()
   for call in calls {
     invariant number < race.bikes.size and is_out_with(race.reports()[number], before)
 
-    match call {
-      :set_brake_limit(bike, limit) => race.set_brake_limit(bike, limit) catch _ {}
-      :shift(bike, choice) => race.shift(bike, choice) catch _ {}
-      :withdraw(bike) => race.withdraw(bike) catch _ {}
-      :tick(efforts) => race.tick(efforts, edit reports) catch _ {}
-    }
+    make(edit race, call) catch _ {}
   }
 
   race.reports()[number]
@@ -270,21 +262,15 @@ pub fn the_road_is_never_free(
   claim succeeds and result
 
   var race = Race.new(course, riders)
-  var reports = race.reports()
   spec var pedaled = 0  // In nanojoules.
   for call in calls {
     invariant race.bikes.size == riders.size and race.handicaps()[number] == riders[number].handicap
     invariant race.bikes[number].finish is not none
       or race.bikes[number].motion.energy + cost_so_far(race, number) <= pedaled
 
-    match call {
-      :set_brake_limit(bike, limit) => race.set_brake_limit(bike, limit) catch _ {}
-      :shift(bike, choice) => race.shift(bike, choice) catch _ {}
-      :withdraw(bike) => race.withdraw(bike) catch _ {}
-      :tick(efforts) => {
-        race.tick(efforts, edit reports) catch _ { continue }
-        spec pedaled += efforts[number] * riders[number].handicap * 10_000
-      }
+    make(edit race, call) catch _ { continue }
+    if call is :tick(efforts) {
+      spec pedaled += efforts[number] * riders[number].handicap * 10_000
     }
   }
 
@@ -317,8 +303,7 @@ pub fn limits_and_gears_do_not_change_the_race(
     invariant race_alike(race, other)
 
     match call {
-      :set_brake_limit(bike, limit) => race.set_brake_limit(bike, limit) catch _ {}
-      :shift(bike, choice) => race.shift(bike, choice) catch _ {}
+      :set_brake_limit(_, _) | :shift(_, _) => make(edit race, call) catch _ {}
       :withdraw(bike) => withdraw_alike(edit race, edit other, bike)
       :tick(efforts) => tick_alike(edit race, edit other, efforts)
     }
