@@ -67,6 +67,7 @@ fn shelter_behind(ahead: [Size], follower: Bike, bikes: [Bike]) -> Shelter {
     // The total so far is from the nearest riders, with none left out.
     invariant total == total_shelter(ahead[rank..], follower, bikes)
 
+    // Wherever the search stops, the riders beyond can't change the answer.
     proof shelter_of_nearest(ahead, rank, follower, bikes)
 
     // Finishers have left the road, and everyone ahead of a finisher is one too.

@@ -43,7 +43,7 @@ pub proof fn places_follow_the_lead(race: Race, a: Size, b: Size) {
 pub type Call = tick(List<Watts>) | set_brake_limit(Int, Torque) | shift(Int, Shift) | withdraw(Int)
 
 // It fails if the race refuses the call.
-fn make(edit race: Race, call: Call) {
+inline fn make(edit race: Race, call: Call) {
   var reports = race.reports()
   match call {
     :tick(efforts) => race.tick(efforts, edit reports)
@@ -66,7 +66,6 @@ pub fn laps_add_up(
 
   var race = Race.new(course, riders), times = List<Duration>()
   for call in calls {
-    invariant race.bikes.size == riders.size
     invariant times.size == race.reports()[number].laps.completed
     invariant times.sum(time => time.micros()) == race.reports()[number].laps.total.micros()
 
@@ -142,7 +141,6 @@ pub fn shifts_go_by_the_average(
   var race = Race.new(course, riders), rpms = List<Int>()
   spec var were_all_called_for = true
   for call in calls {
-    invariant race.bikes.size == riders.size
     invariant rpms.size == race.ticks and were_all_called_for
     invariant race.bikes[number].automatic.rpm_total == total_since_a_look(rpms)
 

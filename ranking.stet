@@ -107,10 +107,6 @@ internal fn assign_places(edit places: [Int], order: [Size], bikes: [Bike]) {
       places[order[i]] == place_among(spots(bikes)[order[i]], spots(bikes))
     }
 
-    invariant every j in 0..rank {
-      every i in 0..j { places[order[i]] <= places[order[j]] }
-    }
-
     proof place_follows_rank(order, bikes, rank)
     if rank > 0 and is_ahead(bikes[order[rank - 1]], bikes[number]) { place = rank + 1 }
     places[number] = place

@@ -54,17 +54,4 @@ internal proof fn a_better_place_is_the_lead(bikes: [Bike], a: Size, b: Size) {
   standing_is_the_lead(bikes[a], bikes[b])
   place_is_by_standing(bikes, a)
   place_is_by_standing(bikes, b)
-  fewer_are_above_the_higher(bikes, standing(bikes[a]), standing(bikes[b]))
-  fewer_are_above_the_higher(bikes, standing(bikes[b]), standing(bikes[a]))
-}
-
-proof fn fewer_are_above_the_higher(bikes: [Bike], high: Int, low: Int) {
-  spec above_high = bikes.count(bike => standing(bike) > high)
-  spec above_low = bikes.count(bike => standing(bike) > low)
-  claim if high >= low { above_high <= above_low }
-  claim if high > low and any bike in bikes { standing(bike) == high } { above_high < above_low }
-
-  if bikes.size > 0 {
-    fewer_are_above_the_higher(bikes[..bikes.size - 1], high, low)
-  }
 }
