@@ -23,7 +23,7 @@ internal type Automatic {
   internal readonly rpm_total: Size = 0,
 }
 
-// What it sees of a bike in a tick. The rider and the motor have moved by then, and the brake still
+// What a look sees of a bike. The rider and the motor have moved by then, and the brake still
 // has the last tick's command.
 internal data Reading { rpm: Size, watts: Watts, is_racing: Bool, brake: Brake }
 
@@ -33,20 +33,22 @@ internal fn Automatic.at_start() -> Automatic {
   Automatic {}
 }
 
-// Counts the rpm of the tick that follows `ticks` whole ones, and looks if it's due to.
-internal fn Automatic.run(edit self, edit gearbox: Gearbox, now: Reading, ticks: Ticks) {
-  proved require @is_counted_within(ticks) and now.rpm <= max_rpm
+// Counts the rpm of the tick that follows `ticks` whole ones, and returns whether a look is due.
+internal fn Automatic.count(edit self, rpm: Size, ticks: Ticks) -> Bool {
+  proved require @is_counted_within(ticks) and rpm <= max_rpm
 
-  @rpm_total += now.rpm
-  if (ticks + 1) % ticks_between_looks != 0 { return }
+  @rpm_total += rpm
+  (ticks + 1) % ticks_between_looks == 0
+}
 
-  if gearbox.chosen_cadence is some(cadence) { gearbox.move_by(@look(now, cadence)) }
+// One look, once this tick's rpm has been counted.
+internal fn Automatic.look(edit self, edit gearbox: Gearbox, now: Reading) {
+  if gearbox.chosen_cadence is some(cadence) { gearbox.move_by(@move_toward(cadence, now)) }
   @earlier_rpm = now.rpm
   @rpm_total = 0
 }
 
-// The shift to make, if any, once this tick's rpm has been counted.
-fn Automatic.look(self, now: Reading, cadence: Cadence) -> Move {
+fn Automatic.move_toward(self, cadence: Cadence, now: Reading) -> Move {
   (rpm, brake) = (now.rpm, now.brake)
   is_driving = now.watts > 0 and now.is_racing
   if not is_driving { return 0 }

@@ -16,11 +16,10 @@ fn gear_after_look(
   while brake.applied < brake.command { brake.run_motor() }
   brake.request(command)
 
-  // The look's own tick is still to be counted.
-  rpm_total = (total else (50 * rpm)) - rpm
+  rpm_total = total else (50 * rpm)
   var automatic = Automatic { earlier_rpm: earlier_rpm else rpm, rpm_total }
   var gearbox = Gearbox.new(from_gear, chosen_cadence: 80)
-  automatic.run(edit gearbox, Reading { rpm, watts: 200, is_racing: true, brake }, ticks: 49)
+  automatic.look(edit gearbox, Reading { rpm, watts: 200, is_racing: true, brake })
   gearbox.gear
 }
 

@@ -170,8 +170,12 @@ internal fn Bike.run_automatic(edit self, watts: Watts, ticks: Ticks) {
   claim follows_the_automatic(old self, self, watts, ticks + 1)
   claim self == Bike { ..old self, gearbox: @gearbox, automatic: @automatic }
 
-  now = Reading { rpm: @flywheel.rpm(), watts, is_racing: @is_racing(), brake: @brake }
-  @automatic.run(edit @gearbox, now, ticks)
+  rpm = @flywheel.rpm()
+  is_look_due = @automatic.count(rpm, ticks)
+  if not is_look_due { return }
+
+  // Taking a Reading in every tick, and not just for a look, would slow a tick by 3%.
+  @automatic.look(edit @gearbox, Reading { rpm, watts, is_racing: @is_racing(), brake: @brake })
 }
 
 // Commands the brake for the road where the rider now is, in their gear, or for the least load if
