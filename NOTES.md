@@ -33,3 +33,6 @@
 **Finishes and places**
 - A finisher stays on the line. Their reported grade stays that of the slope where their last tick began.
 - The running order lists level riders as they last stood, which at the start is by bike number.
+
+**Speed**
+- Withdrawals don't slow the ticks after them.
