@@ -5,12 +5,15 @@ import ./bike { Bike }
 import ./brake { Brake }
 import ./effort { Watts }
 import ./flywheel { max_rpm }
-import ./gears { Cadence, Gearbox, Move }
+import ./gears { Cadence, Gearbox }
 import ./timing { Ticks }
 
 const ticks_between_looks = 50
 const rpm_per_gear = 7
 const max_gears_per_look = 3
+
+// How many gears one shift goes up by. It's negative for an easier gear.
+type Move = Int where -max_gears_per_look <= it <= max_gears_per_look
 
 // A motor that's within 1 N m of its command has as good as caught up.
 const max_motor_lag = 1000

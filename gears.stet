@@ -1,5 +1,4 @@
-// A bike's gears, which scale what the road asks of its brake, and what a rider can choose for
-// them.
+// A bike's gears, which scale what the road asks of its brake, and a rider's choices of them.
 
 import ./brake { RoadTorque }
 
@@ -18,9 +17,6 @@ const percentages = [
 
 // The rpm that a rider can ask the automatic for.
 pub type Cadence = Int where 60 <= it <= 95
-
-// How many gears one shift goes up by. It's negative for an easier gear.
-internal type Move = Int where -hardest_gear < it < hardest_gear
 
 // What a rider can do with their gears. A shift past either end stays there. `automatic` turns the
 // automatic on, from the present gear, and each of the others turns it off.
@@ -46,7 +42,9 @@ internal fn Gearbox.shift(edit self, choice: Shift) {
   }
 }
 
-internal fn Gearbox.move_by(edit self, gears: Move) {
+internal fn Gearbox.move_by(edit self, gears: Int) {
+  proved require -hardest_gear < gears < hardest_gear
+
   @gear = (@gear + gears).clamp(easiest_gear, hardest_gear)
 }
 
